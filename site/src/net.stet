@@ -68,3 +68,10 @@ pub fn Net.after(self, elapsed: F64, depth: F64) -> Net {
   radius = radius_at_depth(@aim, sunk)
   Net { ..self, seconds, stage, center: @aim.target(), radius, height: -sunk }
 }
+
+// The mesh trails above the weights in a dome. This is its height at a share of the way from the
+// middle to the rim.
+pub fn Net.roof_at(self, share: F64) -> F64 {
+  rise = if @stage == :flying { min(0.6, @height * 0.4) } else { -@height * 0.8 }
+  @height + rise * (1.0 - share * share)
+}
