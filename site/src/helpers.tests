@@ -1,0 +1,34 @@
+import ./aim { Aim }
+import ./evening { Cast, Evening }
+import ./fish { Kind }
+import ./net { Mesh }
+import ./order { Line, Order }
+import ./plan { Plan, School }
+import ./space { Point }
+import ./swimming { Route }
+
+pub const tick = 1.0 / 60.0
+
+// This lands fully open, 8 m straight out.
+pub const good_throw = Aim { spin: 64 }
+pub const wild_throw = Aim { direction: 45, strength: 100, spin: 0 }
+
+// A tight school that holds still where the good throw lands, or to the right of that.
+pub fn resting(kind: Kind, count: Size, x: F64 = 0.0) -> School {
+  route = Route { center: Point { x, y: 8.0 }, reach: Point {}, lap_seconds: 30.0, start: 0.0 }
+  School { kind, count, spread: 0.3, route }
+}
+
+pub fn cove(lines: List<Line>, schools: List<School>, depth: F64 = 1.5) -> Evening {
+  Evening(Plan { dish: "", hint: "", order: Order { lines }, depth, schools })
+}
+
+// Throws, and waits until the haul is laid out.
+pub fn play(edit evening: Evening, aim: Aim, mesh: Mesh) -> Cast {
+  evening.gather_net()
+  evening.throw(aim, mesh)
+  loop {
+    evening.step(tick)
+    if evening.phase is :laid_out(cast) { return cast }
+  }
+}
