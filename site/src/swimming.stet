@@ -12,16 +12,16 @@ const splash_carries = 2.2
 const panic_carries = 1.0
 const fright_seconds = 2.4
 
-// Speeds are in meters a second. A level of 0 is the surface and 1 is the bottom. A fish notices a
-// shadow from `sight` meters outside it, and `agility` is how fast it changes speed.
-data Habits { level: F64, bolt: F64, dive: F64, sight: F64, agility: F64 }
+// Speeds are in meters a second. A level of 0 is the surface and 1 is the bottom. A fish bolts once
+// it's `nerve` meters inside a shadow, and `agility` is how fast it changes speed.
+data Habits { level: F64, bolt: F64, dive: F64, nerve: F64, agility: F64 }
 
 table habits_of(kind: Kind) -> Habits {
-  :sardine  => Habits { level: 0.2, bolt: 2.0, dive: 0.3, sight: 0.0, agility: 1.7 }
-  :mullet   => Habits { level: 0.25, bolt: 2.3, dive: 0.45, sight: 0.1, agility: 1.7 }
-  :bream    => Habits { level: 0.5, bolt: 1.5, dive: 0.35, sight: 0.0, agility: 1.2 }
-  :bass     => Habits { level: 0.42, bolt: 2.6, dive: 0.5, sight: 0.3, agility: 1.9 }
-  :flounder => Habits { level: 0.93, bolt: 0.7, dive: 0.2, sight: -0.6, agility: 0.9 }
+  :sardine  => Habits { level: 0.18, bolt: 2.0, dive: 0.22, nerve: 0.4, agility: 1.8 }
+  :mullet   => Habits { level: 0.22, bolt: 2.3, dive: 0.38, nerve: 0.3, agility: 1.8 }
+  :bream    => Habits { level: 0.4, bolt: 1.5, dive: 0.28, nerve: 0.5, agility: 1.1 }
+  :bass     => Habits { level: 0.28, bolt: 2.6, dive: 0.45, nerve: 0.0, agility: 1.7 }
+  :flounder => Habits { level: 0.93, bolt: 0.5, dive: 0.2, nerve: 1.0, agility: 0.6 }
 }
 
 // A school patrols an oval. It starts at a share of the way round, and goes clockwise if its lap
@@ -95,7 +95,7 @@ fn Swimmer.look_around(edit self, water: Water, others: [Swimmer]) {
 
 // In the air the net is a shadow, and in the water it's a splash, which carries further.
 fn Swimmer.notices(self, net: Net) -> Bool {
-  margin = if net.stage == :flying { habits_of(@fish.kind).sight } else { splash_carries }
+  margin = if net.stage == :flying { -habits_of(@fish.kind).nerve } else { splash_carries }
   net.center.distance_to(@place) < net.radius + margin
 }
 

@@ -36,7 +36,7 @@ test "a calm fish follows its route" {
 
 test "a fish in the shadow bolts outward and dives" {
   fled = swum(mullet(Point { x: 1.0, y: 8.0 }), 50, net: net_after(1.24))
-  expect fled.place.x > 1.7 and fled.height < -0.9
+  expect fled.place.x > 1.7 and fled.height.is_near(-0.88, 0.001)
 }
 
 test "a fish beside the net misses the shadow, but bolts from the splash" {
