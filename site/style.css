@@ -15,7 +15,7 @@
 
 body { background: var(--night); color: var(--cream) }
 
-main { display: grid; height: 100dvh }
+main { display: grid; grid-template-rows: 1fr auto; height: 100dvh }
 
 .stage { position: relative; min-height: 0; overflow: hidden }
 

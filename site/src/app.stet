@@ -1,7 +1,9 @@
+import ./controls { Controls }
 import ./stage { Stage }
 
 view Page() {
   <main class="dark">
     <div class="stage"><Stage/></div>
+    <Controls/>
   </main>
 }

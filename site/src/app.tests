@@ -1,12 +1,11 @@
-import test_tabs { css, open_tab, wait }
+import test_tabs { wait }
+import ./playing { color_of, open_game }
 
 with test_tabs
 
 test "the page opens on a warm sky over green water" {
-  tab = open_tab("/")
-  wait(100ms)
-  box = tab.bounding_box(css(".cove"))
-  sky = tab.color_at(css(".cove"), box.width * 0.55, box.height * 0.2)
-  water = tab.color_at(css(".cove"), box.width * 0.7, box.height * 0.7)
+  tab = open_game()
+  wait(500ms)
+  (sky, water) = (color_of(tab, 900.0, 150.0), color_of(tab, 1100.0, 540.0))
   expect sky.r > sky.b and water.g > water.r + 40
 }

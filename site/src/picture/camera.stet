@@ -1,4 +1,5 @@
 // Turns places in the cove into places in the picture, and back. The eye is high behind the pier.
+import math { tau }
 import ../space { Point }
 
 pub const width = 1680.0
@@ -28,4 +29,12 @@ pub fn water_under(pointer: Point, box: Point) -> Point {
   from_middle = (pointer - box / 2.0) / zoom
   scale = (max(shoreline, height / 2.0 + from_middle.y) - vanishing_y) / eye_height
   Point { x: from_middle.x / scale, y: focal_length / scale - eye_setback }
+}
+
+// A level circle, as a closed path in the picture.
+pub fn ring(center: Point, radius: F64, altitude: F64) -> List<Point> {
+  List.filled_by(
+    49,
+    i => project(center + Point.at_angle(F64(i) / 48.0 * tau) * radius, altitude: altitude),
+  )
 }

@@ -1,0 +1,64 @@
+// The bar of sliders under the picture.
+import ./game
+import ./net { Mesh }
+
+fn bearing(degrees: Int) -> Text {
+  if degrees == 0 { return "straight out" }
+  "{degrees.abs()}° {if degrees < 0 { "left" } else { "right" }}"
+}
+
+pub view Controls() {
+  aim = game.aim
+
+  <section class="controls" aria-label="The throw">
+    <Slider
+      name="Direction"
+      reading={bearing(aim.direction)}
+      low={-45}
+      high={45}
+      setting={aim.direction}
+      on.nudge={game.nudge(direction: value)}
+    />
+    <Slider
+      name="Strength"
+      reading="{aim.distance().to_fixed(1)} m"
+      setting={aim.strength}
+      on.nudge={game.nudge(strength: value)}
+    />
+    <Slider
+      name="Spin"
+      reading={aim.opening().label}
+      setting={aim.spin}
+      on.nudge={game.nudge(spin: value)}
+    />
+    <MeshChoice/>
+  </section>
+}
+
+view Slider(name: Str, reading: Str, setting: Int, low: Int = 0, high: Int = 100, on.nudge: Int) {
+  <div class="setting">
+    <p>{name} <b>{reading}</b></p>
+    <input
+      type="range"
+      aria-label={name}
+      aria-valuetext={reading}
+      min={low}
+      max={high}
+      value={setting}
+      on.input={on.nudge(value - setting)}
+    />
+  </div>
+}
+
+view MeshChoice() {
+  <div class="setting">
+    <p>"Mesh" <b>"holds over {game.mesh.gap} cm"</b></p>
+    <div class="segmented" role="group" aria-label="Mesh">
+      for mesh in Mesh.all {
+        <button aria-pressed={mesh == game.mesh} on.click={game.choose_mesh(mesh)}>
+          {mesh.label}
+        </button>
+      }
+    </div>
+  </div>
+}

@@ -1,0 +1,28 @@
+import test_tabs { wait }
+import ./playing { color_of, open_game, readings }
+
+with test_tabs
+
+test "the sliders and the mesh say what they're set to" {
+  tab = open_game()
+  expect readings(tab) == ["straight out", "8.0 m", "partly open", "holds over 20 cm"]
+  tab.type("Direction", "-30")
+  tab.type("Strength", "25")
+  tab.type("Spin", "74")
+  tab.click("Wide")
+  expect readings(tab) == ["30° left", "6.0 m", "a full circle", "holds over 30 cm"]
+}
+
+test "the mark is drawn where the net will land, in gold if it will open fully" {
+  tab = open_game()
+  tab.type("Direction", "30")
+  tab.type("Strength", "0")
+  wait(500ms)
+
+  // That's 2 m to the right, and 3.46 m out.
+  expect color_of(tab, 964.0, 502.0).b == 255
+  tab.type("Spin", "89")
+  wait(250ms)
+  mark = color_of(tab, 964.0, 502.0)
+  expect (mark.r, mark.g, mark.b) == (255, 208, 112)
+}

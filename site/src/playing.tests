@@ -1,0 +1,26 @@
+// Helpers for the page's tests.
+import test_tabs { BrowserTab, TestColor, css, open_blank_tab, wait }
+
+pub fn open_game(width: Int = 1280, height: Int = 800) -> BrowserTab {
+  tab = open_blank_tab()
+  tab.resize(width, height)
+  tab.add_touch_screen()
+  tab.set_frame_rate(4)
+  tab.visit("/")
+  tab
+}
+
+// Where a point of the picture, which is 1680 by 780, comes on the canvas.
+pub fn on_cove(tab: BrowserTab, x: F64, y: F64) -> (F64, F64) {
+  box = tab.bounding_box(css(".cove"))
+  zoom = box.height / 780.0
+  (box.width / 2.0 + (x - 840.0) * zoom, y * zoom)
+}
+
+// color_at takes no notice of `object-fit`, and reads a canvas as if it were stretched to its box.
+pub fn color_of(tab: BrowserTab, x: F64, y: F64) -> TestColor {
+  box = tab.bounding_box(css(".cove"))
+  tab.color_at(css(".cove"), x / 1680.0 * box.width, y / 780.0 * box.height)
+}
+
+pub fn readings(tab: BrowserTab) -> List<Text> { tab.texts(css(".setting b")) }
