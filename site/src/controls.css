@@ -12,3 +12,4 @@
 .setting b { color: var(--cream); font-weight: 600 }
 .setting input, .segmented { width: 100% }
 .segmented button { flex: 1; min-width: 0; padding-inline: 0.3rem; font-size: 0.8rem }
+.primary { height: 3rem; font-size: 1.05rem; font-weight: 700 }

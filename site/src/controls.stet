@@ -32,6 +32,9 @@ pub view Controls() {
       on.nudge={game.nudge(spin: value)}
     />
     <MeshChoice/>
+    <button class="primary" id="throw" disabled={not game.can_throw} on.click={game.throw()}>
+      "Throw"
+    </button>
   </section>
 }
 

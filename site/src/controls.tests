@@ -26,3 +26,20 @@ test "the mark is drawn where the net will land, in gold if it will open fully" 
   mark = color_of(tab, 964.0, 502.0)
   expect (mark.r, mark.g, mark.b) == (255, 208, 112)
 }
+
+test "the net is drawn where it was aimed, and can't be thrown again while it's out" {
+  tab = open_game()
+  tab.type("Direction", "30")
+  tab.type("Strength", "0")
+  tab.click("Throw")
+  expect tab.is_disabled("Throw")
+  wait(250ms)
+  expect color_of(tab, 964.0, 502.0).r < 100
+
+  // Moving a slider doesn't steer a net that has left the hand.
+  tab.type("Direction", "-30")
+  wait(1250ms)
+
+  // By now the horn has sunk two pixels below the mark.
+  expect color_of(tab, 964.0, 504.0).r > 200
+}

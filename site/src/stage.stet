@@ -16,7 +16,7 @@ fn animate(canvas: HTMLCanvasElement) {
     last_frame = now
     scale = F64(canvas.width) / camera.width
     pen.set_transform(scale, 0, 0, scale, 0, 0)
-    scene.draw(pen, game.evening, game.aim, 0.0)
+    scene.draw(pen, game.evening, game.aim, game.dusk)
   }
 }
 
