@@ -1,6 +1,6 @@
 @import "stet/look";
 
-@palette { color: #f4b860 }
+@palette { color: #f4b860; gray: cool }
 
 :root {
   --night: #10202e;
@@ -13,11 +13,32 @@
   --font-heading: "Iowan Old Style", Palatino, Georgia, "Liberation Serif", serif;
 }
 
-body { background: var(--night); color: var(--cream) }
+body, main { background: var(--night); color: var(--cream) }
+h1, h2, h3 { font-family: var(--font-heading) }
+dialog { background: var(--panel); color: var(--cream) }
 
-main { display: grid; grid-template-rows: 1fr auto; height: 100dvh }
+main {
+  display: grid;
+  grid-template:
+    "stage masthead" auto
+    "stage aside" minmax(0, 1fr)
+    "controls aside" auto
+    / minmax(0, 1fr) 20.5rem;
+  height: 100dvh;
+}
 
-.stage { position: relative; min-height: 0; overflow: hidden }
+.masthead { grid-area: masthead; display: flex; align-items: center; padding: 0.8rem 0.6rem 0.6rem 1.1rem }
+h1 { flex: 1; margin: 0; color: var(--lamp); font-size: 1.35rem; font-style: italic; white-space: nowrap }
+aside { grid-area: aside; display: grid; gap: 1.1rem; align-content: start; padding: 0.2rem 1.1rem 1rem; overflow-y: auto }
+.controls { grid-area: controls }
+
+.stage { grid-area: stage; position: relative; min-height: 0; overflow: hidden }
 
 /* camera.water_under depends on this fit. */
 .cove { position: absolute; width: 100%; height: 100%; object-fit: cover }
+
+@media (max-width: 900px), (max-aspect-ratio: 1) {
+  main { grid-template: "masthead" "stage" "controls" "aside" / minmax(0, 1fr); height: auto }
+  .stage { height: min(88vw, 80dvh) }
+  aside { padding-top: 1.1rem }
+}

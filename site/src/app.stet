@@ -1,9 +1,17 @@
+// One Throw of the Net: cast a weighted net from a pier, and catch the evening's supper.
+import ./census { Census }
 import ./controls { Controls }
 import ./stage { Stage }
+import ./supper { Supper }
 
 view Page() {
   <main class="dark">
+    <header class="masthead"><h1>"One Throw of the Net"</h1></header>
     <div class="stage"><Stage/></div>
     <Controls/>
+    <aside>
+      <Supper/>
+      <Census/>
+    </aside>
   </main>
 }

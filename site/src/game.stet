@@ -7,13 +7,18 @@ import ./week { Day }
 
 const longest_step = 0.02
 
-pub var evening = Evening(Day.monday.plan())
+pub var day = Day.monday
+pub var evening = Evening(@day.plan())
 pub var aim = Aim {}
 pub var mesh = Mesh.medium
 
 // The sun sinks a little with each throw. This follows it smoothly, from 0 to 1.
 pub var dusk = 0.0
 
+pub live plan = @day.plan()
+
+// The evening changes with every frame, so the views follow just these parts of it.
+pub live ledger = @evening.ledger
 pub live can_throw = @evening.can_throw()
 
 pub fn nudge(direction: Int = 0, strength: Int = 0, spin: Int = 0) {

@@ -24,3 +24,12 @@ pub fn color_of(tab: BrowserTab, x: F64, y: F64) -> TestColor {
 }
 
 pub fn readings(tab: BrowserTab) -> List<Text> { tab.texts(css(".setting b")) }
+
+// Sets the sliders, throws, and waits until the net is back on the pier.
+pub fn throw(tab: BrowserTab, direction: Int, strength: Int, spin: Int) {
+  tab.type("Direction", "{direction}")
+  tab.type("Strength", "{strength}")
+  tab.type("Spin", "{spin}")
+  tab.click("Throw")
+  wait(6s)
+}

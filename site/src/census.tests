@@ -1,0 +1,22 @@
+import test_tabs { BrowserTab, css }
+import ./playing { open_game, throw }
+
+with test_tabs
+
+fn tallies(tab: BrowserTab) -> List<Text> { tab.texts(css(".tally p")) }
+
+test "a throw over Monday's fourteen mullet keeps the three longest" {
+  tab = open_game()
+  expect tallies(tab) == ["Swimming 30", "Kept 0", "Released 0"]
+  expect tab.texts(css(".supper li :is(b, small, strong)"))
+    == ["3 mullet", "28 cm or longer", "0 of 3"]
+  throw(tab, -22, 50, 64)
+  expect tallies(tab) == ["Swimming 16", "Kept 3", "Released 11"]
+  expect tab.texts(css(".supper .filled strong")) == ["3 of 3"]
+
+  tab.click("See the list")
+  rows = tab.texts(css("tbody tr"))
+  expect rows.size == 30 and rows.count(row => row.ends_with("Released")) == 11
+  expect rows.filter(row => row.ends_with("Kept"))
+    == ["1 Mullet 42 Kept", "8 Mullet 41 Kept", "10 Mullet 39 Kept"]
+}
