@@ -1,6 +1,8 @@
 // One Throw of the Net: cast a weighted net from a pier, and catch the evening's supper.
+import ./board { Board }
 import ./census { Census }
 import ./controls { Controls }
+import ./game
 import ./stage { Stage }
 import ./supper { Supper }
 
@@ -13,5 +15,6 @@ view Page() {
       <Supper/>
       <Census/>
     </aside>
+    if game.haul is some(haul) { <Board haul={haul}/> }
   </main>
 }

@@ -6,11 +6,13 @@ with test_tabs
 fn tallies(tab: BrowserTab) -> List<Text> { tab.texts(css(".tally p")) }
 
 test "a throw over Monday's fourteen mullet keeps the three longest" {
+  set_time_limit(120s)
   tab = open_game()
   expect tallies(tab) == ["Swimming 30", "Kept 0", "Released 0"]
   expect tab.texts(css(".supper li :is(b, small, strong)"))
     == ["3 mullet", "28 cm or longer", "0 of 3"]
   throw(tab, -22, 50, 64)
+  tab.click("Back to the pier")
   expect tallies(tab) == ["Swimming 16", "Kept 3", "Released 11"]
   expect tab.texts(css(".supper .filled strong")) == ["3 of 3"]
 

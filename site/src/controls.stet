@@ -32,9 +32,11 @@ pub view Controls() {
       on.nudge={game.nudge(spin: value)}
     />
     <MeshChoice/>
-    <button class="primary" id="throw" disabled={not game.can_throw} on.click={game.throw()}>
-      "Throw"
-    </button>
+    if game.is_over {
+      <button class="primary" on.click={game.start(game.day)}>"Start again"</button>
+    } else {
+      <button class="primary" disabled={not game.can_throw} on.click={game.throw()}>"Throw"</button>
+    }
   </section>
 }
 

@@ -56,11 +56,10 @@ pub fn Evening.throw(edit self, aim: Aim, mesh: Mesh) {
   @phase = :casting(Cast { net: Net { aim, mesh } })
 }
 
-// The evening's last haul stays laid out.
 pub fn Evening.gather_net(edit self) {
   claim identical(@ledger, old @ledger)
 
-  if @phase is :laid_out(_) and @wants_another_throw() { @phase = :aiming }
+  if @phase is :laid_out(_) { @phase = :aiming }
 }
 
 // The rule of the catch, in the brief's terms: the weights have just met the bottom, the fish is

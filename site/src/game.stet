@@ -1,6 +1,7 @@
 // The page's state, and the only code that changes it.
 import ./aim { Aim }
 import ./evening { Evening, throws_allowed }
+import ./haul { Haul }
 import ./net { Mesh }
 import ./space { mix }
 import ./week { Day }
@@ -19,7 +20,10 @@ pub live plan = @day.plan()
 
 // The evening changes with every frame, so the views follow just these parts of it.
 pub live ledger = @evening.ledger
+pub live throws = @evening.throws
 pub live can_throw = @evening.can_throw()
+pub live is_over = @evening.phase is :aiming | :laid_out(_) and not @evening.wants_another_throw()
+pub live haul = if @evening.phase is :laid_out(cast) { some(Haul.of(cast, @ledger)) } else { none }
 
 pub fn nudge(direction: Int = 0, strength: Int = 0, spin: Int = 0) {
   @aim = @aim.nudged(direction: direction, strength: strength, spin: spin)
@@ -29,10 +33,16 @@ pub fn choose_mesh(chosen: Mesh) { @mesh = chosen }
 
 pub fn throw() { @evening.throw(@aim, @mesh) }
 
+pub fn gather_net() { @evening.gather_net() }
+
+pub fn start(chosen: Day) {
+  @day = chosen
+  @evening = Evening(chosen.plan())
+}
+
 // A long frame is cut into short steps, so that fish behave alike on a slow screen and a fast one.
 pub fn advance(seconds: F64) {
   steps = (seconds / longest_step).ceil().to_int_clamped()
   for _ in 0..steps { @evening.step(seconds / F64(steps)) }
-  @evening.gather_net()
   @dusk = mix(@dusk, F64(@evening.throws) / F64(throws_allowed), min(1.0, seconds * 0.7))
 }

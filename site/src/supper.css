@@ -20,7 +20,7 @@ li {
   line-height: 1.2;
 }
 
-li :global(canvas) { width: 100%; padding: 0.15rem 0.25rem; border-radius: 0.4rem; background: #1c6874 }
+li :global(canvas) { width: 100%; height: 2.2rem; object-fit: contain; padding: 0.15rem 0.25rem; border-radius: 0.4rem; background: #1c6874 }
 small { display: block; color: #6b5a44 }
 .filled strong { color: #26703f }
 .filled strong::before { content: "✓ " }

@@ -21,7 +21,7 @@ pub fn draw(pen: Pen, evening: Evening, aim: Aim, dusk: F64) {
   swing = swing_of(evening)
   hand = pier.hand(swing)
   match evening.phase {
-    :aiming => guide.draw(pen, aim, evening.depth)
+    :aiming => if evening.can_throw() { guide.draw(pen, aim, evening.depth) }
     :casting(cast) => draw_cast(pen, cast, hand)
     :hauling(cast, seconds) => draw_haul(pen, evening, cast, seconds / hauling_seconds, hand)
     :laid_out(_) => {}

@@ -1,0 +1,58 @@
+// How a haul is laid out on the board, and what's said about it.
+import ./evening { Cast }
+import ./fish { Kind }
+import ./ledger { Entry, Ledger }
+import ./order { Order }
+
+pub data Haul { entries: List<Entry>, dived_under: Int, slipped_through: Int }
+
+pub fn Haul.of(cast: Cast, ledger: Ledger) -> Haul {
+  escaped = cast.covered.filter(id => not cast.caught.has(id))
+  dived_under = escaped.count(id => cast.net.mesh.holds(ledger.entries[id].fish))
+  Haul {
+    entries: cast.caught.map(id => ledger.entries[id]),
+    dived_under,
+    slipped_through: escaped.size - dived_under,
+  }
+}
+
+// The order's kinds come first, even if none were caught, and then whatever else came up.
+pub fn Haul.kinds(self, order: Order) -> List<Kind> {
+  claim every entry in @entries { result.has(entry.fish.kind) }
+
+  ordered = order.lines.map(line => line.kind)
+  ordered + Kind.all.filter(
+    kind => not ordered.has(kind) and @entries.any(entry => entry.fish.kind == kind)
+  )
+}
+
+pub fn Haul.longest_first(self, kind: Kind) -> List<Entry> {
+  claim is_permutation(result, @entries.filter(entry => entry.fish.kind == kind))
+  claim every i in 1..result.size { result[i - 1].fish.length >= result[i].fish.length }
+
+  @entries.filter(entry => entry.fish.kind == kind).sorted_by(entry => -entry.fish.length)
+}
+
+pub type Verdict = kept | short | spare
+
+pub fn verdict_on(entry: Entry, order: Order) -> Verdict {
+  if entry.status == :kept { return :kept }
+  if order.count_of(entry.fish.kind) > 0 and not order.accepts(entry.fish) {
+    :short
+  } else {
+    :spare
+  }
+}
+
+pub fn Haul.story(self) -> Text {
+  kept = @entries.count(entry => entry.status == :kept)
+  var story = if @entries.is_empty() {
+    "The net came up empty."
+  } else {
+    "You caught {@entries.size}, kept {kept} and released {@entries.size - kept}."
+  }
+
+  if @dived_under > 0 { story.add(" {@dived_under} dived out under the weights.") }
+  if @slipped_through > 0 { story.add(" {@slipped_through} slipped through the mesh.") }
+  story
+}

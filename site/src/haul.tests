@@ -1,0 +1,41 @@
+import ./aim { Aim }
+import ./net { Net }
+import ./order { Line }
+
+const supper = Order {
+  lines: [
+    Line { kind: :mullet, count: 1, min_length: 30 },
+    Line { kind: :flounder, count: 1, min_length: 30 },
+  ],
+}
+
+// The net covered all of these. The two sardines and the bass got away.
+fn mixed_haul() -> Haul {
+  var ledger = Ledger(supper, [
+    (:mullet, 25), (:bream, 22), (:mullet, 40), (:mullet, 33), (:sardine, 12), (:sardine, 15),
+    (:bass, 50),
+  ])
+  cast = Cast {
+    net: Net { aim: Aim {}, mesh: :medium },
+    covered: [0, 1, 2, 3, 4, 5, 6],
+    caught: [0, 1, 2, 3],
+  }
+
+  ledger.land(cast.caught)
+  Haul.of(cast, ledger)
+}
+
+expect mixed_haul().kinds(supper) == [:mullet, :flounder, :bream]
+
+test "each fish is marked as kept, spare or short" {
+  marks =
+    mixed_haul().longest_first(:mullet).map(entry => (entry.fish.length, verdict_on(entry, supper)))
+  expect marks == [(40, :kept), (33, :spare), (25, :short)]
+  expect verdict_on(mixed_haul().longest_first(:bream)[0], supper) == :spare
+}
+
+test "the story accounts for every fish that the net covered" {
+  expect mixed_haul().story()
+    == "You caught 4, kept 1 and released 3. "
+      + "1 dived out under the weights. 2 slipped through the mesh."
+}
