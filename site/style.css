@@ -35,7 +35,21 @@ aside { grid-area: aside; display: grid; gap: 1.1rem; align-content: start; padd
 .stage { grid-area: stage; position: relative; min-height: 0; overflow: hidden }
 
 /* camera.water_under depends on this fit. */
-.cove { position: absolute; width: 100%; height: 100%; object-fit: cover }
+.cove { position: absolute; width: 100%; height: 100%; object-fit: cover; cursor: crosshair; touch-action: none }
+
+.captions {
+  position: absolute;
+  inset: 0.75rem 0.75rem auto;
+  display: flex;
+  gap: 0.5rem;
+  justify-content: space-between;
+  align-items: start;
+  pointer-events: none;
+  user-select: none;
+}
+
+.captions p { margin: 0; padding: 0.35em 0.9em; border-radius: 1.1em; background: #10202ec0; font-size: clamp(0.7rem, 2vw, 0.95rem) }
+.captions .throws { color: var(--lamp); font-weight: 700; white-space: nowrap }
 
 @media (max-width: 900px), (max-aspect-ratio: 1) {
   main { grid-template: "masthead" "stage" "controls" "aside" / minmax(0, 1fr); height: auto }

@@ -3,13 +3,18 @@ import ./board { Board }
 import ./census { Census }
 import ./controls { Controls }
 import ./game
+import ./help { Help }
+import ./keys
 import ./stage { Stage }
 import ./supper { Supper }
 
 view Page() {
-  <main class="dark">
-    <header class="masthead"><h1>"One Throw of the Net"</h1></header>
-    <div class="stage"><Stage/></div>
+  <main class="dark" on.keydown={keys.press(event)}>
+    <header class="masthead">
+      <h1>"One Throw of the Net"</h1>
+      <Help/>
+    </header>
+    <Stage/>
     <Controls/>
     <aside>
       <Supper/>

@@ -50,6 +50,7 @@ view Slider(name: Str, reading: Str, setting: Int, low: Int = 0, high: Int = 100
       min={low}
       max={high}
       value={setting}
+      on.keydown={if event.key.starts_with("Arrow") { event.stop_propagation() }}
       on.input={on.nudge(value - setting)}
     />
   </div>

@@ -35,8 +35,6 @@ pub fn Evening.new(plan: Plan) -> Evening {
   Evening { depth: plan.depth, ledger, swimmers }
 }
 
-pub fn Evening.throws_left(self) -> Int { throws_allowed - @throws }
-
 pub fn Evening.wants_another_throw(self) -> Bool {
   @throws < throws_allowed and not @ledger.is_order_filled()
 }

@@ -65,7 +65,7 @@ test "the light goes after five throws" {
     _ = play(edit evening, wild_throw, :medium)
   }
 
-  expect not evening.wants_another_throw() and evening.throws_left() == 0
+  expect not evening.wants_another_throw() and evening.throws == 5
 }
 
 test "a big fish only ever crosses the ring below the weights" (spin: u8, offset: u8, mesh: Mesh) {

@@ -3,8 +3,9 @@ import ./aim { Aim }
 import ./evening { Evening, throws_allowed }
 import ./haul { Haul }
 import ./net { Mesh }
-import ./space { mix }
+import ./space { Point, mix }
 import ./week { Day }
+import ./windup { Windup }
 
 const longest_step = 0.02
 
@@ -12,11 +13,13 @@ pub var day = Day.monday
 pub var evening = Evening(@day.plan())
 pub var aim = Aim {}
 pub var mesh = Mesh.medium
+var windup: Windup? = none
 
 // The sun sinks a little with each throw. This follows it smoothly, from 0 to 1.
 pub var dusk = 0.0
 
 pub live plan = @day.plan()
+pub live is_winding = @windup?.spin() is not none
 
 // The evening changes with every frame, so the views follow just these parts of it.
 pub live ledger = @evening.ledger
@@ -31,11 +34,36 @@ pub fn nudge(direction: Int = 0, strength: Int = 0, spin: Int = 0) {
 
 pub fn choose_mesh(chosen: Mesh) { @mesh = chosen }
 
-pub fn throw() { @evening.throw(@aim, @mesh) }
+pub fn throw() {
+  @windup = none
+  @evening.throw(@aim, @mesh)
+}
+
+// Only the first finger down has the net.
+pub fn press(pointer: Int, place: Point) {
+  if not @can_throw or @windup is not none { return }
+  @windup = Windup { pointer, spin_before: @aim.spin }
+  @aim = @aim.toward(place)
+}
+
+pub fn drag(pointer: Int, place: Point) {
+  if @windup?.pointer == pointer { @aim = @aim.toward(place) }
+}
+
+pub fn let_go(pointer: Int, is_over_cove: Bool) {
+  if @windup?.pointer != pointer { return }
+  if @is_winding and is_over_cove { throw() } else { call_off() }
+}
+
+pub fn call_off() {
+  if @windup is some(windup) { @aim.spin = windup.spin_before }
+  @windup = none
+}
 
 pub fn gather_net() { @evening.gather_net() }
 
 pub fn start(chosen: Day) {
+  call_off()
   @day = chosen
   @evening = Evening(chosen.plan())
 }
@@ -44,5 +72,7 @@ pub fn start(chosen: Day) {
 pub fn advance(seconds: F64) {
   steps = (seconds / longest_step).ceil().to_int_clamped()
   for _ in 0..steps { @evening.step(seconds / F64(steps)) }
+  if edit @windup is some(windup) { windup.seconds += seconds }
+  if @windup?.spin() is some(spin) { @aim.spin = spin }
   @dusk = mix(@dusk, F64(@evening.throws) / F64(throws_allowed), min(1.0, seconds * 0.7))
 }

@@ -1,8 +1,10 @@
 // The canvas that shows the cove, and the loop that keeps it moving.
 import browser
+import ./evening { throws_allowed }
 import ./game
 import ./picture/camera
 import ./picture/scene
+import ./space { Point }
 
 // A hidden tab gets no frames, so a longer gap counts as this one.
 const longest_frame_ms = 250.0
@@ -16,7 +18,7 @@ fn animate(canvas: HTMLCanvasElement) {
     last_frame = now
     scale = F64(canvas.width) / camera.width
     pen.set_transform(scale, 0, 0, scale, 0, 0)
-    scene.draw(pen, game.evening, game.aim, game.dusk)
+    scene.draw(pen, game.evening, game.aim, game.is_winding, game.dusk)
   }
 }
 
@@ -26,7 +28,47 @@ fn needed_density() -> F64 {
   (F64(min(across, down)) * window.device_pixel_ratio / camera.height).clamp(1.0, 2.0)
 }
 
+fn water_under(event: PointerEvent) -> Point {
+  camera.water_under(Point { x: event.x, y: event.y }, Point { x: event.width, y: event.height })
+}
+
+fn is_over_cove(event: PointerEvent) -> Bool {
+  0.0 <= event.x <= event.width and 0.0 <= event.y <= event.height
+}
+
+// A button that's let go in another window is never reported.
+task call_off_on_blur {
+  loop {
+    await Window.wait_for(["blur"])
+    game.call_off()
+  }
+}
+
+live prompt: Text = match game.evening.phase {
+  :casting(cast) if cast.net.stage == :flying => "The net opens…"
+  :casting(_) => "The weights are sinking…"
+  :hauling(cast, _) => "On the bottom, with {cast.caught.size} fish in the net"
+  _ if game.is_over and game.ledger.is_order_filled() => "Supper is in the basket."
+  _ if game.is_over => "It's too dark to throw again."
+  _ if game.is_winding => "Let go when the ring turns gold."
+  else => "Press and hold on the water, just ahead of the fish."
+}
+
 pub view Stage() {
+  left = throws_allowed - game.throws
+
+  <div class="stage">
+    <Cove/>
+    <div class="captions">
+      <p role="status">{@prompt}</p>
+      if not game.is_over {
+        <p class="throws">"{left.with_noun("throw", "throws")} left"</p>
+      }
+    </div>
+  </div>
+}
+
+view Cove() {
   var density = needed_density()
 
   task follow_window {
@@ -42,6 +84,11 @@ pub view Stage() {
     height={(camera.height * @density).to_int_clamped()}
     role="img"
     aria-label="The cove"
+    on.pointerdown={if event.button == 0 { game.press(event.id, water_under(event)) }}
+    on.pointermove={game.drag(event.id, water_under(event))}
+    on.pointerup={game.let_go(event.id, is_over_cove(event))}
+    on.pointercancel={game.let_go(event.id, false)}
+    on.contextmenu={event.prevent_default()}
     on.mount={await animate(element)}
   ></canvas>
 }

@@ -12,13 +12,13 @@ import ./shore
 import ./splash
 import ./water
 
-pub fn draw(pen: Pen, evening: Evening, aim: Aim, dusk: F64) {
+pub fn draw(pen: Pen, evening: Evening, aim: Aim, is_winding: Bool, dusk: F64) {
   shore.draw(pen, evening.seconds, dusk)
   water.draw_seabed(pen, evening.seconds, dusk, evening.depth)
   from_above.draw_all(pen, evening.in_the_water(), evening.depth)
   water.draw_surface(pen, evening.seconds, dusk)
 
-  swing = swing_of(evening)
+  swing = if is_winding { -F64(aim.spin) / 100.0 } else { swing_of(evening) }
   hand = pier.hand(swing)
   match evening.phase {
     :aiming => if evening.can_throw() { guide.draw(pen, aim, evening.depth) }

@@ -1,0 +1,34 @@
+// The keyboard's way to play.
+import widgets/shortcuts { Command }
+import ./game
+import ./net { Mesh }
+
+pub type Move = turn(Int) | reach(Int) | spin(Int) | choose(Mesh) | throw | hold_back
+
+pub const commands: List<Command<Move>> = [
+  Command { id: :turn(-2), label: "Aim left", keys: "left" },
+  Command { id: :turn(2), label: "Aim right", keys: "right" },
+  Command { id: :reach(3), label: "More strength", keys: "up" },
+  Command { id: :reach(-3), label: "Less strength", keys: "down" },
+  Command { id: :spin(3), label: "More spin", keys: "d" },
+  Command { id: :spin(-3), label: "Less spin", keys: "a" },
+  Command { id: :choose(:fine), label: "Fine mesh", keys: "1" },
+  Command { id: :choose(:medium), label: "Medium mesh", keys: "2" },
+  Command { id: :choose(:wide), label: "Wide mesh", keys: "3" },
+  Command { id: :throw, label: "Throw the net", keys: "t" },
+  Command { id: :hold_back, label: "Call off a wind-up", keys: "escape" },
+]
+
+var listener = shortcuts.Listener()
+
+pub fn press(event: KeyEvent) {
+  move = @listener.press(event, commands) else return
+  match move {
+    :turn(degrees) => game.nudge(direction: degrees)
+    :reach(percent) => game.nudge(strength: percent)
+    :spin(percent) => game.nudge(spin: percent)
+    :choose(mesh) => game.choose_mesh(mesh)
+    :throw => game.throw()
+    :hold_back => game.call_off()
+  }
+}

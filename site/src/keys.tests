@@ -1,0 +1,37 @@
+import test_tabs
+import ./playing { open_game, readings }
+
+with test_tabs
+
+test "the keys set up a throw, and make it just once" {
+  tab = open_game()
+  for key in ["left", "left", "right", "up", "up", "down", "d", "d", "a", "1", "t", "t"] {
+    tab.press(key)
+  }
+
+  expect readings(tab) == ["2° left", "8.2 m", "partly open", "holds over 11 cm"]
+  expect tab.value("Spin") == "48" and tab.is_visible("4 throws left")
+}
+
+test "a held arrow key keeps turning" {
+  tab = open_game()
+  tab.key_down("right")
+  tab.key_repeat("right")
+  expect tab.value("Direction") == "4"
+}
+
+test "a slider that has the focus keeps the arrow keys for itself" {
+  tab = open_game()
+  tab.press_in("Spin", "right")
+  tab.press("t")
+  expect tab.value("Spin") == "46" and tab.value("Direction") == "0"
+  expect tab.is_visible("4 throws left")
+}
+
+test "the keys do nothing behind the instructions" {
+  tab = open_game()
+  tab.click("How to play")
+  tab.press("t")
+  tab.click("Close")
+  expect tab.is_visible("5 throws left")
+}
