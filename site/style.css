@@ -37,6 +37,22 @@ aside { grid-area: aside; display: grid; gap: 1.1rem; align-content: start; padd
 /* camera.water_under depends on this fit. */
 .cove { position: absolute; width: 100%; height: 100%; object-fit: cover; cursor: crosshair; touch-action: none }
 
+.cutaway {
+  position: absolute;
+  inset: auto auto 2% 1.5%;
+  width: min(33%, 24rem);
+  margin: 0;
+  overflow: hidden;
+  border: 2px solid var(--night);
+  border-radius: 0.6rem;
+  background: var(--night);
+  pointer-events: none;
+  user-select: none;
+}
+
+.cutaway canvas { display: block; width: 100% }
+.cutaway figcaption { margin: 0; padding: 0.15em; color: var(--mist); font-size: clamp(0.6rem, 1.5vw, 0.78rem); text-align: center }
+
 .captions {
   position: absolute;
   inset: 0.75rem 0.75rem auto;

@@ -3,6 +3,7 @@ import browser
 import ./evening { throws_allowed }
 import ./game
 import ./picture/camera
+import ./picture/cutaway
 import ./picture/scene
 import ./space { Point }
 
@@ -19,6 +20,14 @@ fn animate(canvas: HTMLCanvasElement) {
     scale = F64(canvas.width) / camera.width
     pen.set_transform(scale, 0, 0, scale, 0, 0)
     scene.draw(pen, game.evening, game.aim, game.is_winding, game.dusk)
+  }
+}
+
+fn animate_cutaway(canvas: HTMLCanvasElement) {
+  pen = canvas.get_context("2d") else return
+  loop {
+    _ = await Window.next_frame()
+    cutaway.draw(pen, game.evening, game.aim)
   }
 }
 
@@ -59,6 +68,15 @@ pub view Stage() {
 
   <div class="stage">
     <Cove/>
+    <figure class="cutaway">
+      <canvas
+        width={cutaway.width}
+        height={cutaway.height}
+        aria-hidden="true"
+        on.mount={await animate_cutaway(element)}
+      ></canvas>
+      <figcaption>"From the side, {game.plan.depth.to_fixed(1)} m deep"</figcaption>
+    </figure>
     <div class="captions">
       <p role="status">{@prompt}</p>
       if not game.is_over {

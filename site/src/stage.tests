@@ -58,3 +58,18 @@ test "a second finger neither aims nor throws, and a canceled touch costs nothin
   expect readings(tab)[0] == "14° right" and tab.value("Spin") == "45"
   expect tab.is_visible("5 throws left")
 }
+
+test "the side view shows the weights resting on the sand, at the ring's closed width" {
+  tab = open_game()
+  tab.type("Spin", "64")
+  tab.type("Direction", "-22")
+  tab.click("Throw")
+  wait(3500ms)
+  expect tab.is_visible("On the bottom, with 14 fish in the net")
+
+  // The ring has closed from 2.4 m to 1.9 m, which is 175 of the view's 640 pixels.
+  side = css(".cutaway canvas")
+  zoom = tab.bounding_box(side).width / 640.0
+  expect tab.color_at(side, 495.0 * zoom, 280.0 * zoom).r == 255
+  expect tab.color_at(side, 510.0 * zoom, 280.0 * zoom).r < 200
+}
