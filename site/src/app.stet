@@ -1,5 +1,6 @@
 // One Throw of the Net: cast a weighted net from a pier, and catch the evening's supper.
 import ./board { Board }
+import ./calendar { Calendar }
 import ./census { Census }
 import ./controls { Controls }
 import ./game
@@ -19,6 +20,7 @@ view Page() {
     <aside>
       <Supper/>
       <Census/>
+      <Calendar/>
     </aside>
     if game.haul is some(haul) { <Board haul={haul}/> }
   </main>

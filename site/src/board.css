@@ -1,5 +1,6 @@
 .haul { width: fit-content; min-width: min(34rem, 94vw); max-width: min(72rem, 94vw) }
 h2 { margin: 0; color: var(--lamp); font-size: 1.7rem; line-height: 1.15 }
+.award { float: right; margin-left: 1rem; color: var(--lamp); font-size: 1.9rem; line-height: 1 }
 .story { margin: 0.3rem 0 1rem; color: var(--mist) }
 footer { display: flex; flex-wrap: wrap; gap: 0.6rem; justify-content: end; margin-top: 1rem }
 

@@ -5,6 +5,7 @@ import ./game
 import ./haul { Haul, verdict_on }
 import ./ledger { Entry }
 import ./portrait { Portrait }
+import ./progress { stars_for }
 
 const pixels_per_cm = 4
 
@@ -24,6 +25,7 @@ fn headline() -> Text {
 
 pub view Board(haul: Haul) {
   <dialog.AlertDialog class="haul" aria-label="The haul" on.close={game.gather_net()}>
+    if game.ledger.is_order_filled() { <p class="award">{stars_for(game.throws)}</p> }
     <h2>{headline()}</h2>
     <p class="story">{haul.story()}</p>
     <div class="board">
@@ -31,10 +33,19 @@ pub view Board(haul: Haul) {
         <Rank kind={kind} entries={haul.longest_first(kind)}/>
       }
     </div>
-    <footer>
-      <button class="primary" autofocus on.click={game.gather_net()}>"Back to the pier"</button>
-    </footer>
+    <NextSteps/>
   </dialog.AlertDialog>
+}
+
+view NextSteps() {
+  tomorrow = if game.ledger.is_order_filled() { game.day.next() } else { none }
+  <footer>
+    if game.is_over { <button on.click={game.start(game.day)}>"Replay {game.day.label}"</button> }
+    <button class.primary={tomorrow is none} autofocus={tomorrow is none} on.click={game.gather_net()}>"Back to the pier"</button>
+    if tomorrow is some(day) {
+      <button class="primary" autofocus on.click={game.start(day)}>"On to {day.label}"</button>
+    }
+  </footer>
 }
 
 // The fish of one kind stand on their tails, behind a line at the length that was ordered.

@@ -1,15 +1,20 @@
 // The page's state, and the only code that changes it.
+import storage
 import ./aim { Aim }
 import ./evening { Evening, throws_allowed }
 import ./haul { Haul }
 import ./net { Mesh }
+import ./progress { Progress }
 import ./space { Point, mix }
 import ./week { Day }
 import ./windup { Windup }
 
 const longest_step = 0.02
 
-pub var day = Day.monday
+live saved = storage.slot("progress", Progress {})
+pub live results = @saved.value
+
+pub var day = @results.first_open_day()
 pub var evening = Evening(@day.plan())
 pub var aim = Aim {}
 pub var mesh = Mesh.medium
@@ -69,9 +74,17 @@ pub fn start(chosen: Day) {
 }
 
 // A long frame is cut into short steps, so that fish behave alike on a slow screen and a fast one.
-pub fn advance(seconds: F64) {
+fn advance_evening(seconds: F64) {
+  was_filled = @evening.ledger.is_order_filled()
   steps = (seconds / longest_step).ceil().to_int_clamped()
   for _ in 0..steps { @evening.step(seconds / F64(steps)) }
+  if @evening.ledger.is_order_filled() and not was_filled { save_result(@day, @evening.throws) }
+}
+
+fn save_result(played: Day, throws_taken: Int) { @saved.change(it => it.record(played, throws_taken)) }
+
+pub fn advance(seconds: F64) {
+  advance_evening(seconds)
   if edit @windup is some(windup) { windup.seconds += seconds }
   if @windup?.spin() is some(spin) { @aim.spin = spin }
   @dusk = mix(@dusk, F64(@evening.throws) / F64(throws_allowed), min(1.0, seconds * 0.7))

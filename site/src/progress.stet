@@ -1,0 +1,28 @@
+// The fewest throws in which each supper has been caught. The browser saves this.
+import json { Json }
+import ./week { Day }
+
+pub data Progress { fewest_throws: Map<Text, Int> = Map() }
+pub Progress is Json
+
+pub fn Progress.best(self, day: Day) -> Int? { @fewest_throws.get(day.name) }
+
+pub fn Progress.record(edit self, day: Day, throws: Int) {
+  // A worse evening never replaces a better one.
+  claim @best(day) is some(best) and best <= throws
+  claim every name, before in old @fewest_throws {
+    @fewest_throws.get(name) is some(after) and after <= before
+  }
+
+  @fewest_throws[day.name] = min(throws, @best(day) else throws)
+}
+
+pub fn Progress.first_open_day(self) -> Day {
+  Day.all.first_where(day => @best(day) is none) else :monday
+}
+
+pub table stars_for(throws: Int) -> Str {
+  1     => "★★★"
+  2..=3 => "★★☆"
+  else  => "★☆☆"
+}
