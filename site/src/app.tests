@@ -1,4 +1,4 @@
-import test_tabs { wait }
+import test_tabs { css, wait }
 import ./playing { color_of, open_game }
 
 with test_tabs
@@ -8,4 +8,18 @@ test "the page opens on a warm sky over green water" {
   wait(500ms)
   (sky, water) = (color_of(tab, 900.0, 150.0), color_of(tab, 1100.0, 540.0))
   expect sky.r > sky.b and water.g > water.r + 40
+}
+
+test "the page and its list of fish fit a phone" {
+  tab = open_game(width: 390)
+  tab.click("Sunday")
+  expect not tab.overflows_horizontally(css("html"))
+  tab.click("See the list")
+  (list, status) = (tab.bounding_box(css("dialog")), tab.bounding_box("Status"))
+  expect status.x + status.width <= list.x + list.width
+}
+
+test "clicking about at random breaks nothing" {
+  set_time_limit(120s)
+  open_game().run_random_steps(40)
 }

@@ -43,3 +43,10 @@ li p { width: 2rem; height: var(--label-height); padding-top: 0.25rem; border-ra
 li b { display: block; font-size: 0.85rem }
 .kept p { background: var(--lamp); color: var(--ink) }
 .fish :global(canvas) { display: block; width: auto; max-width: none; height: 100%; filter: drop-shadow(2px 3px 2px #0008) }
+
+@media (max-width: 600px) {
+  .haul { padding: 1rem }
+  h2, .award { font-size: 1.3rem }
+  .board { padding: 0.75rem }
+  footer button { flex: auto }
+}

@@ -39,9 +39,18 @@ pub view Board(haul: Haul) {
 
 view NextSteps() {
   tomorrow = if game.ledger.is_order_filled() { game.day.next() } else { none }
+
   <footer>
-    if game.is_over { <button on.click={game.start(game.day)}>"Replay {game.day.label}"</button> }
-    <button class.primary={tomorrow is none} autofocus={tomorrow is none} on.click={game.gather_net()}>"Back to the pier"</button>
+    if game.is_over {
+      <button on.click={game.start(game.day)}>"Replay {game.day.label}"</button>
+    }
+    <button
+      class.primary={tomorrow is none}
+      autofocus={tomorrow is none}
+      on.click={game.gather_net()}
+    >
+      "Back to the pier"
+    </button>
     if tomorrow is some(day) {
       <button class="primary" autofocus on.click={game.start(day)}>"On to {day.label}"</button>
     }

@@ -25,7 +25,9 @@ test "the six mullet of 30 cm or less slip through a wide mesh" {
   tab = open_game()
   tab.click("Wide")
   throw(tab, -22, 50, 64)
-  expect tab.is_visible("You caught 8, kept 3 and released 5. 6 slipped through the mesh.")
+  expect tab.is_visible(
+    "You caught 8, kept 3 and released 5. On the way down, 6 slipped through the mesh."
+  )
 }
 
 test "five empty throws end the evening, and it can be started again" {

@@ -81,7 +81,9 @@ fn advance_evening(seconds: F64) {
   if @evening.ledger.is_order_filled() and not was_filled { save_result(@day, @evening.throws) }
 }
 
-fn save_result(played: Day, throws_taken: Int) { @saved.change(it => it.record(played, throws_taken)) }
+fn save_result(played: Day, throws_taken: Int) {
+  @saved.change(it => it.record(played, throws_taken))
+}
 
 pub fn advance(seconds: F64) {
   advance_evening(seconds)

@@ -46,13 +46,14 @@ pub fn verdict_on(entry: Entry, order: Order) -> Verdict {
 
 pub fn Haul.story(self) -> Text {
   kept = @entries.count(entry => entry.status == :kept)
-  var story = if @entries.is_empty() {
+  outcome: Text = if @entries.is_empty() {
     "The net came up empty."
   } else {
     "You caught {@entries.size}, kept {kept} and released {@entries.size - kept}."
   }
 
-  if @dived_under > 0 { story.add(" {@dived_under} dived out under the weights.") }
-  if @slipped_through > 0 { story.add(" {@slipped_through} slipped through the mesh.") }
-  story
+  var escapes = List<Text>()
+  if @dived_under > 0 { escapes.push("{@dived_under} dived out under the weights") }
+  if @slipped_through > 0 { escapes.push("{@slipped_through} slipped through the mesh") }
+  if escapes.is_empty() { outcome } else { "{outcome} On the way down, {escapes.join(" and ")}." }
 }

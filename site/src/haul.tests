@@ -37,5 +37,5 @@ test "each fish is marked as kept, spare or short" {
 test "the story accounts for every fish that the net covered" {
   expect mixed_haul().story()
     == "You caught 4, kept 1 and released 3. "
-      + "1 dived out under the weights. 2 slipped through the mesh."
+      + "On the way down, 1 dived out under the weights and 2 slipped through the mesh."
 }

@@ -18,7 +18,9 @@ pub view Help() {
           <h2>"How to play"</h2>
           <button class="end" on.click={@is_open = false}>"Close"</button>
         </header>
-        <p>"Catch the supper order before the sun sets. You have {throws_allowed} throws, and every order can be filled in one."</p>
+        <p>
+          "Catch the supper order before the sun sets. You have {throws_allowed} throws, and every order can be filled in one."
+        </p>
         <p>
           "Press on the water to aim, and hold to wind up the spin. Let go when the ring turns gold. "
           "To call a throw off, let go outside the picture. The sliders and the keys do the same job."

@@ -35,14 +35,18 @@ pub fn draw(pen: Pen, evening: Evening, aim: Aim) {
 }
 
 fn backdrop(pen: Pen, bottom: F64) {
-  pen.fill_style = "#e9ad8c"
+  paint.use_gradient(pen, -140.0, 0.0, [(0.0, "#6c7fa8"), (1.0, "#f5bd90")])
   pen.fill_rect(-width / 2, -height, width, height + 1)
   paint.use_gradient(pen, 0.0, bottom, [(0.0, "#2a8f98"), (1.0, "#0f4458")])
   pen.fill_rect(-width / 2, 0, width, height)
   pen.fill_style = "#b3a377"
   pen.fill_rect(-width / 2, bottom, width, height)
   for pebble in 0..40 {
-    place = Point { x: (scatter(pebble, 96) - 0.5) * F64(width), y: bottom + 5.0 + scatter(pebble, 97) * 14.0 }
+    place = Point {
+      x: (scatter(pebble, 96) - 0.5) * F64(width),
+      y: bottom + 5.0 + scatter(pebble, 97) * 14.0,
+    }
+
     paint.oval(pen, place, 4.0, 1.8, "#8f825c")
   }
 }

@@ -1,7 +1,6 @@
 // The net as it's seen from the pier: in the hand, in the air, sinking and being hauled.
 import browser
 import math { tau }
-import ../aim { bundled_radius }
 import ../net { Net }
 import ../space { Point, ease, mix }
 import ./camera { pixels_per_meter, project }
@@ -41,7 +40,7 @@ pub fn Shape.hauled(self, share: F64) -> Shape {
   Shape {
     ..self,
     center: @center + (landing - @center) * ease(share * 1.2 - 0.2),
-    radius: mix(@radius, bundled_radius * 1.5, ease(share * 2.5)),
+    radius: mix(@radius, min(@radius, 0.65), ease(share * 2.5)),
     height: mix(@height, 0.0, ease(share * 2.5 - 1.5)),
     horn: @horn + (landing - @horn) * ease(share * 1.1),
     horn_height: mix(@horn_height, 1.0, ease(share * 2.0 - 1.0)),

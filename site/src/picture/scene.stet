@@ -1,6 +1,7 @@
 // The whole view from the pier, drawn from back to front.
 import ../aim { Aim }
 import ../evening { Cast, Evening, hauling_seconds }
+import ../fish { Fish }
 import ../space { Point, ease }
 import ../swimming { Swimmer }
 import ./from_above
@@ -27,10 +28,17 @@ pub fn draw(pen: Pen, evening: Evening, aim: Aim, is_winding: Bool, dusk: F64) {
     :laid_out(_) => {}
   }
 
-  pier.draw(pen, dusk, swing, evening.ledger.listed_as(:kept))
+  pier.draw(pen, dusk, swing, in_the_basket(evening))
   if evening.phase is :aiming | :laid_out(_) {
     netting.draw_in_hand(pen, hand, (evening.seconds * 2.5).sin() * 3.0 - swing * 34.0)
   }
+}
+
+// A fish is listed as kept once the weights are down, but it isn't drawn there until it's ashore.
+fn in_the_basket(evening: Evening) -> List<Fish> {
+  kept = evening.ledger.listed_as(:kept)
+  :hauling(cast, _) = evening.phase else return kept
+  kept.filter(fish => not cast.caught.has(fish.id))
 }
 
 fn swing_of(evening: Evening) -> F64 {
@@ -56,7 +64,8 @@ fn draw_haul(pen: Pen, evening: Evening, cast: Cast, share: F64, hand: Point) {
   splash.draw_sand(pen, net, share)
   for id in cast.caught {
     caught = evening.swimmers[id]
-    place = bag.center + (caught.place - net.center) * (0.8 * bag.radius / net.radius)
+    place = bag.center
+      + (caught.place - net.center) * ((1.0 - 0.5 * ease(share * 3.0)) * bag.radius / net.radius)
     tail_beat = evening.seconds * 24.0 + F64(id)
     from_above.draw(pen, Swimmer { ..caught, place, height: bag.height + 0.15, tail_beat })
   }
