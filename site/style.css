@@ -15,7 +15,21 @@
 
 body, main { background: var(--night); color: var(--cream) }
 h1, h2, h3 { font-family: var(--font-heading) }
-dialog { background: var(--panel); color: var(--cream) }
+dialog { color: var(--cream) }
+
+/* These bring the look's grays round to the blue of the evening. */
+main {
+  --background: var(--night);
+  --popover: var(--panel);
+  --card: var(--panel);
+  --secondary: var(--edge);
+  --muted: var(--edge);
+  --accent: var(--edge);
+  --border: var(--edge);
+}
+
+/* The table's own padding leaves no room for its words on a phone. */
+.fish-table :is(th, td) { padding-inline: 0.5rem }
 
 main {
   display: grid;

@@ -17,6 +17,7 @@ test "the page and its list of fish fit a phone" {
   tab.click("See the list")
   (list, status) = (tab.bounding_box(css("dialog")), tab.bounding_box("Status"))
   expect status.x + status.width <= list.x + list.width
+  expect not tab.overflows_horizontally(css("tbody tr:nth-child(3) > :nth-child(4)"))
 }
 
 test "clicking about at random breaks nothing" {

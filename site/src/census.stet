@@ -48,9 +48,9 @@ view FullList(on.close) {
   })
 
   live columns = [
-    data_table.column("number", "No.", width: 64),
+    data_table.column("number", "No.", width: 56),
     data_table.column("kind", "Kind", width: 88),
-    data_table.column("length", "cm", width: 64),
+    data_table.column("length", "cm", width: 56),
     data_table.column("status", "Status", width: 96),
   ]
   live table = data_table.table(@rows, row => "{row.number}", @columns, is_paged: false)
@@ -60,6 +60,6 @@ view FullList(on.close) {
       <h2>"Every fish in the cove"</h2>
       <button on.click={on.close()}>"Close"</button>
     </header>
-    <data_table.Table table={@table} label="Fish" cards={false} style.max-height="60vh"/>
+    <data_table.Table table={@table} label="Fish" class="fish-table" cards={false} style.max-height="60vh"/>
   </dialog.Dialog>
 }
