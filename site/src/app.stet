@@ -6,6 +6,7 @@ import ./controls { Controls }
 import ./game
 import ./help { Help }
 import ./keys
+import ./sound { MuteButton }
 import ./stage { Stage }
 import ./supper { Supper }
 
@@ -13,6 +14,7 @@ view Page() {
   <main class="dark" on.keydown={keys.press(event)}>
     <header class="masthead">
       <h1>"One Throw of the Net"</h1>
+      <MuteButton/>
       <Help/>
     </header>
     <Stage/>

@@ -60,6 +60,12 @@ view FullList(on.close) {
       <h2>"Every fish in the cove"</h2>
       <button on.click={on.close()}>"Close"</button>
     </header>
-    <data_table.Table table={@table} label="Fish" class="fish-table" cards={false} style.max-height="60vh"/>
+    <data_table.Table
+      table={@table}
+      label="Fish"
+      class="fish-table"
+      cards={false}
+      style.max-height="60vh"
+    />
   </dialog.Dialog>
 }
