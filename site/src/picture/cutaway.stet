@@ -18,7 +18,7 @@ const sand_y = 280.0
 // The slice goes through the net, or through the mark while the net is in hand.
 pub fn draw(pen: Pen, evening: Evening, aim: Aim) {
   cast = match evening.phase {
-    :casting(thrown) | :hauling(thrown, _) => some(thrown)
+    :casting(thrown) | :hauling(thrown, _) => some(copy thrown)
     else => none
   }
 
