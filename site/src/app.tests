@@ -1,5 +1,5 @@
-import test_tabs { css, wait }
-import ./playing { color_of, open_game }
+import test_tabs { BrowserTab, css, wait }
+import ./playing { color_of, open_game, throw }
 
 with test_tabs
 
@@ -23,4 +23,18 @@ test "the page and its list of fish fit a phone" {
 test "clicking about at random breaks nothing" {
   set_time_limit(120s)
   open_game().run_random_steps(40)
+}
+
+// Counts the pale points on a row through where Monday's mullet start, 2 m left and 8.6 m out.
+fn mullet_in_view(tab: BrowserTab) -> Int {
+  List.filled_by(12, i => color_of(tab, 690.0 + F64(i) * 8.0, 345.0)).count(color => color.r > 140)
+}
+
+test "fish are drawn where they swim, and a kept one moves to the basket" {
+  set_time_limit(120s)
+  tab = open_game()
+  wait(250ms)
+  expect mullet_in_view(tab) >= 3 and color_of(tab, 790.0, 695.0).b < 100
+  throw(tab, -22, 50, 64)
+  expect mullet_in_view(tab) == 0 and color_of(tab, 790.0, 695.0).b > 200
 }
