@@ -25,9 +25,10 @@ test "clicking about at random breaks nothing" {
   open_game().run_random_steps(40)
 }
 
-// Counts the pale points on a row through where Monday's mullet start, 2 m left and 8.6 m out.
+// Counts the points that aren't water, on a row through where Monday's mullet start. The water
+// there has a red of about 40, and even a mullet's dark back has about 100.
 fn mullet_in_view(tab: BrowserTab) -> Int {
-  List.filled_by(12, i => color_of(tab, 690.0 + F64(i) * 8.0, 345.0)).count(color => color.r > 140)
+  List.filled_by(12, i => color_of(tab, 690.0 + F64(i) * 8.0, 345.0)).count(color => color.r > 80)
 }
 
 test "fish are drawn where they swim, and a kept one moves to the basket" {

@@ -37,6 +37,7 @@ test "five empty throws end the evening, and it can be started again" {
     throw(tab, 45, 0, 0)
     expect tab.is_visible("The haul from throw {number}")
     expect tab.is_visible("The net came up empty.") and tab.is_visible("None this time")
+    expect tab.is_visible("0 of 3 in the basket")
     tab.press("escape")
   }
 
