@@ -13,7 +13,12 @@
 .setting input, .segmented { width: 100% }
 .segmented button { flex: 1; min-width: 0; padding-inline: 0.3rem; font-size: 0.8rem }
 @media (max-width: 1150px) {
-  .controls { grid-template-columns: 1fr 1fr; gap: 0.4rem 1.25rem }
+  .controls { grid-template-columns: 1fr 1fr 1fr; gap: 0.4rem 1.25rem }
+  .primary { grid-column: 2 / -1 }
+}
+
+@media (max-width: 620px) {
+  .controls { grid-template-columns: 1fr 1fr }
   .primary { grid-column: 1 / -1 }
 }
 
