@@ -2,12 +2,10 @@ import ./aim { Aim }
 import ./net { Net }
 import ./order { Line }
 
-const supper = Order {
-  lines: [
-    Line { kind: :mullet, count: 1, min_length: 30 },
-    Line { kind: :flounder, count: 1, min_length: 30 },
-  ],
-}
+const supper = Order([
+  Line { kind: :mullet, count: 1, min_length: 30 },
+  Line { kind: :flounder, count: 1, min_length: 30 },
+])
 
 // The net covered all of these. The two sardines and the bass got away.
 fn mixed_haul() -> Haul {

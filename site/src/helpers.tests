@@ -20,7 +20,7 @@ pub fn resting(kind: Kind, count: Size, x: F64 = 0.0) -> School {
 }
 
 pub fn cove(lines: List<Line>, schools: List<School>, depth: F64 = 1.5) -> Evening {
-  Evening(Plan { dish: "", hint: "", order: Order { lines }, depth, schools })
+  Evening(Plan { dish: "", hint: "", order: Order(lines), depth, schools })
 }
 
 // Throws, and waits until the haul is laid out.

@@ -31,7 +31,8 @@ fn count_kept(entries: [Entry], kind: Kind) -> Int {
 
 // Numbers the fish, which are given by kind and length, and lists them all as swimming.
 pub fn Ledger.new(order: Order, stock: [(Kind, Int)]) -> Ledger {
-  claim result.entries.size == stock.size
+  claim result.order == order and result.entries.size == stock.size
+  claim every id, entry in result.entries { (entry.fish.kind, entry.fish.length) == stock[id] }
   claim every entry in result.entries { entry.status == :swimming }
 
   var entries = List<Entry>()
@@ -59,12 +60,28 @@ pub proof fn every_fish_is_listed_once(ledger: Ledger) {
   }
 }
 
-pub fn Ledger.kept_of(self, kind: Kind) -> Int { count_kept(@entries, kind) }
+pub fn Ledger.kept_of(self, kind: Kind) -> Int {
+  // The count that's set against the order agrees with the list of kept fish.
+  claim result == @listed_as(:kept).count(fish => fish.kind == kind)
+
+  count_kept(@entries, kind)
+}
 
 pub fn Ledger.is_order_filled(self) -> Bool {
   claim result == every line in @order.lines { @kept_of(line.kind) >= line.count }
 
   @order.lines.all(line => @kept_of(line.kind) >= line.count)
+}
+
+// Two swimming fish of one kind were landed, and the first was kept but the second wasn't.
+spec fn is_chosen_over(before: [Entry], after: [Entry], kept: Int, released: Int) -> Bool {
+  require before.size == after.size, 0 <= kept < after.size, 0 <= released < after.size
+
+  before[kept].status == :swimming
+    and after[kept].status == :kept
+    and before[released].status == :swimming
+    and after[released].status == :released
+    and after[kept].fish.kind == after[released].fish.kind
 }
 
 // Keeps what the order needs from a haul, longest first, and releases the rest. A fish that has
@@ -78,6 +95,15 @@ pub fn Ledger.land(edit self, ids: [Int]) {
       @entries[id].status != :swimming
     } else {
       @entries[id].status == (old @entries)[id].status
+    }
+  }
+
+  // No fish is thrown back while a shorter one of its kind, from the same haul, is kept.
+  claim every kept in ids {
+    every released in ids {
+      if is_chosen_over(old @entries, @entries, kept, released) {
+        @entries[kept].fish.length >= @entries[released].fish.length
+      }
     }
   }
 

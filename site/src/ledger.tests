@@ -1,8 +1,6 @@
 import ./order { Line }
 
-fn two_mullet() -> Order {
-  Order { lines: [Line { kind: :mullet, count: 2, min_length: 30 }] }
-}
+fn two_mullet() -> Order { Order([Line { kind: :mullet, count: 2, min_length: 30 }]) }
 
 fn cove() -> Ledger {
   Ledger(two_mullet(), [(:mullet, 29), (:mullet, 30), (:mullet, 35), (:mullet, 41), (:bass, 50)])
@@ -41,4 +39,18 @@ test "a haul keeps its two longest mullet that are long enough" (lengths: List<u
   var best = lengths.filter(length => length >= 30).map(length => Int(length)).sorted().reversed()
   best.truncate(2)
   expect ledger.listed_as(:kept).map(fish => fish.length).sorted() == best.sorted()
+}
+
+test "of three fish of one length, only as many are kept as were ordered" {
+  var ledger = Ledger(two_mullet(), [(:mullet, 30), (:mullet, 30), (:mullet, 30)])
+  ledger.land([2, 0, 1])
+  expect ids(ledger, :kept).size == 2 and ids(ledger, :released).size == 1
+}
+
+test "a longer fish from a later haul doesn't push one out of the basket" {
+  var ledger = cove()
+  ledger.land([1])
+  ledger.land([])
+  ledger.land([2, 3])
+  expect ids(ledger, :kept) == [1, 3] and ids(ledger, :released) == [2]
 }

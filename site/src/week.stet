@@ -28,7 +28,7 @@ pub fn Day.plan(self) -> Plan {
     :monday => Plan {
       dish: "Grilled mullet with lemon",
       hint: "The net is in the air for over a second, so aim ahead of the school.",
-      order: Order { lines: [wants(3, :mullet, 28)] },
+      order: Order([wants(3, :mullet, 28)]),
       depth: 1.6,
       schools: [
         school(14, :mullet, oval(at: (0.0, 6.0), turn: 0.75, reach: (3.8, 1.4))),
@@ -38,7 +38,7 @@ pub fn Day.plan(self) -> Plan {
     :tuesday => Plan {
       dish: "Sardines on toast",
       hint: "Sardines slip through everything but the fine mesh, and that one sinks slowly.",
-      order: Order { lines: [wants(9, :sardine, 13)] },
+      order: Order([wants(9, :sardine, 13)]),
       depth: 1.8,
       schools: [
         school(28, :sardine, oval(at: (0.0, 6.0), turn: 0.75, reach: (4.2, 1.8), clockwise: true)),
@@ -48,7 +48,7 @@ pub fn Day.plan(self) -> Plan {
     :wednesday => Plan {
       dish: "Fried flounder and bream",
       hint: "Flounder hardly stir from the sand. Wait for the bream to pass over them.",
-      order: Order { lines: [wants(3, :bream, 22), wants(2, :flounder, 28)] },
+      order: Order([wants(3, :bream, 22), wants(2, :flounder, 28)]),
       depth: 2.0,
       schools: [
         school(10, :bream, oval(at: (-2.5, 7.0), turn: 0.55, reach: (3.2, 1.8))),
@@ -59,7 +59,7 @@ pub fn Day.plan(self) -> Plan {
     :thursday => Plan {
       dish: "Two fish baked in salt",
       hint: "The two schools cross once on every lap. Have the net land as they do.",
-      order: Order { lines: [wants(3, :bream, 24), wants(3, :mullet, 30)] },
+      order: Order([wants(3, :bream, 24), wants(3, :mullet, 30)]),
       depth: 2.1,
       schools: [
         school(11, :bream, oval(at: (1.0, 7.5), turn: 0.2, reach: (3.0, 1.5))),
@@ -70,7 +70,7 @@ pub fn Day.plan(self) -> Plan {
     :friday => Plan {
       dish: "Roast bass with fennel",
       hint: "Bass are wary and the tide is high. A wide mesh shuts the gap soonest.",
-      order: Order { lines: [wants(3, :bass, 45)] },
+      order: Order([wants(3, :bass, 45)]),
       depth: 2.6,
       schools: [
         school(6, :bass, oval(at: (0.0, 8.0), turn: 0.75, reach: (5.2, 1.5), clockwise: true)),
@@ -81,7 +81,7 @@ pub fn Day.plan(self) -> Plan {
     :saturday => Plan {
       dish: "Harbor stew",
       hint: "Three schools meet in one place. Watch a lap before you throw.",
-      order: Order { lines: [wants(5, :sardine, 13), wants(2, :bream, 24), wants(2, :mullet, 28)] },
+      order: Order([wants(5, :sardine, 13), wants(2, :bream, 24), wants(2, :mullet, 28)]),
       depth: 1.9,
       schools: [
         school(20, :sardine, oval(at: (-0.5, 7.5), turn: 0.0, reach: (2.4, 2.2))),
@@ -92,7 +92,7 @@ pub fn Day.plan(self) -> Plan {
     :sunday => Plan {
       dish: "A feast for the whole family",
       hint: "Only big fish will do, and they gather far out. A long throw needs less spin.",
-      order: Order { lines: [wants(3, :mullet, 33), wants(2, :flounder, 31), wants(1, :bass, 50)] },
+      order: Order([wants(3, :mullet, 33), wants(2, :flounder, 31), wants(1, :bass, 50)]),
       depth: 2.4,
       schools: [
         school(14, :mullet, oval(at: (2.0, 9.8), turn: 0.15, reach: (3.8, 2.2))),
