@@ -14,7 +14,11 @@ pub type Percent = Int where 0 <= it <= 100
 // A direction of 0 is straight out from the pier, and a positive one is to the right.
 pub data Aim { direction: Degrees = 0, strength: Percent = 50, spin: Percent = 45 }
 
-pub fn Aim.distance(self) -> F64 { mix(shortest_throw, longest_throw, F64(@strength) / 100.0) }
+pub fn Aim.distance(self) -> F64 {
+  claim (result - (4.0 + 0.08 * F64(@strength))).abs() <= 1e-9
+
+  mix(shortest_throw, longest_throw, F64(@strength) / 100.0)
+}
 
 pub fn Aim.target(self) -> Point {
   angle = F64(@direction).to_radians()
@@ -52,7 +56,12 @@ pub fn Aim.radius_after(self, seconds: F64) -> F64 {
   mix(bundled_radius, full_radius, openness)
 }
 
-pub fn Aim.landing_radius(self) -> F64 { @radius_after(@flight_seconds()) }
+pub fn Aim.landing_radius(self) -> F64 {
+  // No spin turns the net inside out, or stretches it beyond its cords.
+  claim bundled_radius - 1e-9 <= result <= full_radius + 1e-9
+
+  @radius_after(@flight_seconds())
+}
 
 pub table Opening | label: Str {
   bunched         | "bunched up"

@@ -1,7 +1,7 @@
 // One evening on the pier. This is where it's decided which fish are caught.
 import ./aim { Aim }
 import ./ledger { Ledger }
-import ./net { Mesh, Net }
+import ./net { Mesh, Net, has_met_bottom, radius_at_depth }
 import ./plan { Plan }
 import ./swimming { Swimmer, Water }
 
@@ -47,7 +47,18 @@ pub fn Evening.in_the_water(self) -> List<Swimmer> {
 
 // Does nothing unless the net is in hand and there's a reason to throw it.
 pub fn Evening.throw(edit self, aim: Aim, mesh: Mesh) {
-  claim identical(@ledger, old @ledger)
+  // The net that flies is the one that the player set up, and it costs one throw.
+  claim if old @phase is :aiming
+      and old @throws < throws_allowed
+      and not old @ledger.is_order_filled() {
+    identical(self, Evening {
+      ..old self,
+      throws: old @throws + 1,
+      phase: :casting(Cast { net: Net { aim, mesh } }),
+    })
+  } else {
+    identical(self, old self)
+  }
 
   if not @can_throw() { return }
   @throws += 1
@@ -55,19 +66,24 @@ pub fn Evening.throw(edit self, aim: Aim, mesh: Mesh) {
 }
 
 pub fn Evening.gather_net(edit self) {
-  claim identical(@ledger, old @ledger)
+  claim if old @phase is :laid_out(_) {
+    identical(self, Evening { ..old self, phase: :aiming })
+  } else {
+    identical(self, old self)
+  }
 
   if @phase is :laid_out(_) { @phase = :aiming }
 }
 
 // The rule of the catch, in the brief's terms: the weights have just met the bottom, the fish is
-// inside their ring, and it's too big for the mesh that was thrown.
-spec fn is_netted(before: Evening, after: Evening, id: Int) -> Bool {
+// inside their ring, and it's too big for the mesh. The time, the ring and the mesh all follow from
+// the throw that the player made, and not from the net that the step left behind.
+spec fn is_netted(before: Evening, elapsed: F64, after: Evening, id: Int) -> Bool {
   :casting(thrown) = before.phase else return false
-  :hauling(landed, _) = after.phase else return false
-  landed.net.height == -before.depth
-    and landed.net.center.distance_to(after.swimmers[id].place) < landed.net.radius
-    and before.ledger.entries[id].fish.length > thrown.net.mesh.gap
+  (aim, mesh) = (thrown.net.aim, thrown.net.mesh)
+  has_met_bottom(aim, mesh, thrown.net.seconds + elapsed, before.depth)
+    and aim.target().distance_to(after.swimmers[id].place) < radius_at_depth(aim, before.depth)
+    and before.ledger.entries[id].fish.length > mesh.gap
 }
 
 // Moves everything on by a small part of a second.
@@ -81,8 +97,15 @@ pub fn Evening.step(edit self, elapsed: F64) {
   // A swimming fish is caught if the rule says so, and at no other time.
   claim every id in 0..@ledger.entries.size {
     if (old @ledger).entries[id].status == :swimming {
-      (@ledger.entries[id].status != :swimming) == is_netted(old self, self, id)
+      (@ledger.entries[id].status != :swimming) == is_netted(old self, elapsed, self, id)
     }
+  }
+
+  // A net that's out keeps its aim and its mesh, and is hauled once it's on the bottom.
+  claim if old @phase is :casting(thrown) {
+    @phase is :casting(cast) | :hauling(cast, _)
+      and identical(cast.net, thrown.net.after(elapsed, @depth))
+      and (@phase is :hauling(_, _)) == (cast.net.stage == :on_bottom)
   }
 
   // A fish that has been kept or released stays that way.

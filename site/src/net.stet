@@ -34,6 +34,10 @@ pub data Net {
 pub fn Net.surrounds(self, place: Point) -> Bool { @center.distance_to(place) < @radius }
 
 pub fn radius_at_depth(aim: Aim, depth: F64) -> F64 {
+  // In water as deep as the cove's, the ring draws inward as it sinks, but never shuts.
+  claim if 0.0 <= depth <= 7.0 { 0.0 < result <= aim.landing_radius() }
+  claim if 0.01 <= depth <= 7.0 { result < aim.landing_radius() }
+
   aim.landing_radius() * (1.0 - closing_rate * depth)
 }
 
@@ -45,10 +49,24 @@ pub fn along_flight(aim: Aim, share: F64) -> (Point, F64) {
   (aim.target() * (share * mix(1.45, 1.0, share)), height)
 }
 
+// Whether a throw has had time to fly, and then to sink this far.
+pub spec fn has_met_bottom(aim: Aim, mesh: Mesh, seconds: F64, depth: F64) -> Bool {
+  not (seconds < aim.flight_seconds())
+    and (seconds - aim.flight_seconds()) * mesh.sink_speed >= depth
+}
+
 // The same net a little later, in water of this depth.
 pub fn Net.after(self, elapsed: F64, depth: F64) -> Net {
   claim result.mesh == @mesh and result.aim == @aim
-  claim if result.stage == :on_bottom { result.height == -depth }
+  claim identical(result.seconds, @seconds + elapsed)
+  claim (result.stage == :flying) == (result.seconds < @aim.flight_seconds())
+  claim (result.stage == :on_bottom) == has_met_bottom(@aim, @mesh, result.seconds, depth)
+
+  // It comes down where it was aimed, and sinks straight.
+  claim if result.stage != :flying { identical(result.center, @aim.target()) }
+  claim if result.stage == :on_bottom {
+    result.height == -depth and identical(result.radius, radius_at_depth(@aim, depth))
+  }
 
   seconds = @seconds + elapsed
   if seconds < @aim.flight_seconds() {

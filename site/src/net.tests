@@ -17,6 +17,13 @@ test "the ring draws inward as it sinks, and stops on the bottom" {
   expect down.stage == :on_bottom and down.height == -2.0 and down.radius.is_near(1.776, 0.001)
 }
 
+// That's 1.25 s in the air, and then 2 m at each mesh's own speed.
+test "each mesh meets the bottom in its own time" {
+  (mesh, seconds) = each((Mesh.fine, 3.603), (Mesh.medium, 3.068), (Mesh.wide, 2.629))
+  expect thrown(mesh).after(seconds - 0.001, 2.0).stage == :sinking
+  expect thrown(mesh).after(seconds + 0.001, 2.0).stage == :on_bottom
+}
+
 test "a wide mesh is on the bottom before a fine one" {
   expect thrown(:wide).after(2.7, 2.0).stage == :on_bottom
   expect thrown(:fine).after(2.7, 2.0).stage == :sinking
