@@ -23,9 +23,37 @@ pub type Evening {
   pub readonly seconds: F64 = 0.0,
 }
   claim @swimmers.size == @ledger.entries.size
+  claim every id in 0..@swimmers.size { @swimmers[id].fish == @ledger.entries[id].fish }
   claim 0 <= @throws <= throws_allowed
+  claim if @phase is :casting(cast) | :hauling(cast, _) | :laid_out(cast) {
+    names_fish_once(cast.covered, @swimmers.size) and names_fish_once(cast.caught, @swimmers.size)
+  }
+  claim every method { is_same_cove(old self, self) }
+
+// Each id is that of one of the cove's fish, and none is there twice.
+spec fn names_fish_once(ids: [Int], fish_count: Int) -> Bool {
+  every later in 0..ids.size {
+    0 <= ids[later] < fish_count and every earlier in 0..later { ids[earlier] != ids[later] }
+  }
+}
+
+// The order and the depth stay the same. No fish appears, vanishes, or changes its kind or length,
+// and one that has been kept or released stays that way.
+spec fn is_same_cove(before: Evening, after: Evening) -> Bool {
+  after.ledger.order == before.ledger.order
+    and identical(after.depth, before.depth)
+    and after.ledger.entries.size == before.ledger.entries.size
+    and every id, entry in before.ledger.entries {
+      after.ledger.entries[id].fish == entry.fish
+        and (entry.status == :swimming or after.ledger.entries[id].status == entry.status)
+    }
+}
 
 pub fn Evening.new(plan: Plan) -> Evening {
+  claim result.ledger.order == plan.order and identical(result.depth, plan.depth)
+  claim result.phase is :aiming and result.throws == 0
+  claim every entry in result.ledger.entries { entry.status == :swimming }
+
   residents = plan.residents()
   ledger = Ledger(plan.order, residents.map(resident => (resident.kind, resident.length)))
   swimmers = List.filled_by(residents.size, id => {
@@ -42,6 +70,9 @@ pub fn Evening.wants_another_throw(self) -> Bool {
 pub fn Evening.can_throw(self) -> Bool { @phase is :aiming and @wants_another_throw() }
 
 pub fn Evening.in_the_water(self) -> List<Swimmer> {
+  // The fish that are moved and drawn are those that are listed as swimming.
+  claim result.map(swimmer => swimmer.fish) == @ledger.listed_as(:swimming)
+
   @ledger.listed_as(:swimming).map(fish => @swimmers[fish.id])
 }
 
@@ -86,13 +117,14 @@ spec fn is_netted(before: Evening, elapsed: F64, after: Evening, id: Int) -> Boo
     and before.ledger.entries[id].fish.length > mesh.gap
 }
 
+spec fn is_under(evening: Evening, net: Net, id: Int) -> Bool {
+  evening.ledger.entries[id].status == :swimming
+    and net.center.distance_to(evening.swimmers[id].place) < net.radius
+}
+
 // Moves everything on by a small part of a second.
 pub fn Evening.step(edit self, elapsed: F64) {
-  // No fish appears, vanishes, or changes its kind or length.
-  claim @ledger.entries.size == old @ledger.entries.size
-  claim every id in 0..@ledger.entries.size {
-    @ledger.entries[id].fish == (old @ledger).entries[id].fish
-  }
+  claim @throws == old @throws
 
   // A swimming fish is caught if the rule says so, and at no other time.
   claim every id in 0..@ledger.entries.size {
@@ -108,11 +140,31 @@ pub fn Evening.step(edit self, elapsed: F64) {
       and (@phase is :hauling(_, _)) == (cast.net.stage == :on_bottom)
   }
 
-  // A fish that has been kept or released stays that way.
-  claim every id in 0..@ledger.entries.size {
-    if (old @ledger).entries[id].status != :swimming {
-      @ledger.entries[id].status == (old @ledger).entries[id].status
+  // A haul is just the fish that left the water as the weights met the bottom.
+  claim if old @phase is :casting(_) and @phase is :hauling(cast, _) {
+    every id, entry in (old @ledger).entries {
+      cast.caught.has(id) == (entry.status != @ledger.entries[id].status)
     }
+  }
+
+  // The fish that count as covered are those that were swimming inside the ring at the splash.
+  claim if old @phase is :casting(thrown) and @phase is :casting(cast) | :hauling(cast, _) {
+    if thrown.net.stage == :flying {
+      every id in 0..@swimmers.size { cast.covered.has(id) == is_under(old self, cast.net, id) }
+    } else {
+      cast.covered == thrown.covered
+    }
+  }
+
+  // The haul reaches the board as it left the bottom, and only the player puts it away.
+  claim match old @phase {
+    :casting(_) => true
+    :hauling(cast, seconds) => if seconds + elapsed >= hauling_seconds {
+      identical(@phase, :laid_out(cast))
+    } else {
+      identical(@phase, :hauling(cast, seconds + elapsed))
+    }
+    :aiming | :laid_out(_) => identical(@phase, old @phase)
   }
 
   @seconds += elapsed
@@ -128,6 +180,8 @@ pub fn Evening.step(edit self, elapsed: F64) {
 }
 
 fn Evening.follow_net(edit self, cast: Cast, elapsed: F64) {
+  proved require names_fish_once(cast.covered, @swimmers.size)
+
   net = cast.net.after(elapsed, @depth)
 
   // At the splash, each fish's side of the mesh is settled by where the ring comes down.
@@ -156,6 +210,9 @@ fn Evening.move_fish(edit self, elapsed: F64, net: Net?, inside: [Int] = []) {
 }
 
 fn Evening.swimming_inside(self, net: Net) -> List<Int> {
+  claim names_fish_once(result, @swimmers.size)
+  claim every id in 0..@swimmers.size { result.has(id) == is_under(self, net, id) }
+
   ids = List.filled_by(@swimmers.size, id => id)
   ids.filter(id => @ledger.entries[id].status == :swimming and net.surrounds(@swimmers[id].place))
 }
@@ -166,10 +223,7 @@ fn Evening.held_by(self, net: Net) -> List<Int> {
   }
 
   // A haul has no fish twice, and none that an earlier haul had.
-  claim every later in 0..result.size {
-    every earlier in 0..later { result[earlier] != result[later] }
-  }
-
+  claim names_fish_once(result, @swimmers.size)
   claim every id in result {
     0 <= id < @swimmers.size and @ledger.entries[id].status == :swimming
   }
