@@ -7,6 +7,16 @@ import ./order { Order }
 pub data Haul { entries: List<Entry>, dived_under: Int, slipped_through: Int }
 
 pub fn Haul.of(cast: Cast, ledger: Ledger) -> Haul {
+  claim result.entries == cast.caught.map(id => ledger.entries[id])
+
+  // Each fish that was covered and not caught is counted as one escape, by whether it fits the
+  // mesh.
+  spec gap = cast.net.mesh.gap
+  claim result.dived_under
+    == cast.covered.count(id => not cast.caught.has(id) and ledger.entries[id].fish.length > gap)
+  claim result.slipped_through
+    == cast.covered.count(id => not cast.caught.has(id) and ledger.entries[id].fish.length <= gap)
+
   escaped = cast.covered.filter(id => not cast.caught.has(id))
   dived_under = escaped.count(id => cast.net.mesh.holds(ledger.entries[id].fish))
   Haul {
@@ -19,6 +29,15 @@ pub fn Haul.of(cast: Cast, ledger: Ledger) -> Haul {
 // The order's kinds come first, even if none were caught, and then whatever else came up.
 pub fn Haul.kinds(self, order: Order) -> List<Kind> {
   claim every entry in @entries { result.has(entry.fish.kind) }
+  claim result.starts_with(order.lines.map(line => line.kind))
+  claim every kind in result[order.lines.size..] {
+    any entry in @entries { entry.fish.kind == kind }
+  }
+
+  // A kind that came twice would have its fish laid out twice.
+  claim every later in 0..result.size {
+    every earlier in 0..later { result[earlier] != result[later] }
+  }
 
   ordered = order.lines.map(line => line.kind)
   ordered + Kind.all.filter(
@@ -36,6 +55,12 @@ pub fn Haul.longest_first(self, kind: Kind) -> List<Entry> {
 pub type Verdict = kept | short | spare
 
 pub fn verdict_on(entry: Entry, order: Order) -> Verdict {
+  claim (result == :kept) == (entry.status == :kept)
+  claim (result == :short)
+    == (entry.status != :kept and any line in order.lines {
+      line.kind == entry.fish.kind and line.count > 0 and entry.fish.length < line.min_length
+    })
+
   if entry.status == :kept { return :kept }
   if order.count_of(entry.fish.kind) > 0 and not order.accepts(entry.fish) {
     :short

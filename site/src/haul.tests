@@ -1,4 +1,5 @@
 import ./aim { Aim }
+import ./helpers { cove, good_throw, play, resting }
 import ./net { Net }
 import ./order { Line }
 
@@ -36,4 +37,22 @@ test "the story accounts for every fish that the net covered" {
   expect mixed_haul().story()
     == "You caught 4, kept 1 and released 3. "
       + "On the way down, 1 dived out under the weights and 2 slipped through the mesh."
+}
+
+test "every bass that gets out underneath is counted, and so is every sardine that slips through" {
+  schools = [resting(:bass, 3, x: 1.6), resting(:sardine, 4), resting(:mullet, 2, x: 9.0)]
+  var evening = cove(copy supper.lines, schools, depth: 2.5)
+  cast = play(edit evening, good_throw, :medium)
+  expect cast.covered == [0, 1, 2, 3, 4, 5, 6]
+  expect Haul.of(cast, evening.ledger).story()
+    == "The net came up empty. "
+      + "On the way down, 3 dived out under the weights and 4 slipped through the mesh."
+}
+
+test "a fish that swims in under the weights is caught, and hides no escape" {
+  var ledger = Ledger(supper, [(:mullet, 35), (:mullet, 40)])
+  ledger.land([1])
+  cast = Cast { net: Net { aim: Aim {}, mesh: :medium }, covered: [0], caught: [1] }
+  expect Haul.of(cast, ledger).story()
+    == "You caught 1, kept 1 and released 0. On the way down, 1 dived out under the weights."
 }
