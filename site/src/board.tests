@@ -46,5 +46,5 @@ test "five empty throws end the evening, and it can be started again" {
   tab.click("Back to the pier")
   expect not tab.is_visible(role(:button, "Throw"))
   tab.click("Start again")
-  expect tab.is_enabled("Throw")
+  expect tab.is_enabled("Throw") and tab.is_visible("0 of 7 suppers caught")
 }

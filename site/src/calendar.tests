@@ -1,5 +1,7 @@
 import test_tabs { css, wait }
-import ./playing { open_game, throw }
+import ./playing {
+  catch_wednesday_bream, catch_wednesday_flounder, open_game, start_throw, throw, waste_throw,
+}
 
 with test_tabs
 
@@ -12,6 +14,49 @@ test "a supper that's caught earns its stars, which last through a reload" {
   expect tab.texts(css(".tally p")) == ["Swimming 35", "Kept 0", "Released 0"]
   tab.reload()
   expect tab.is_visible("Monday, caught in 1 throw") and tab.is_visible("Tuesday's supper")
+}
+
+test "a supper that takes all five throws earns one star, and nothing is saved until it's caught" {
+  set_time_limit(120s)
+  tab = open_game()
+  catch_wednesday_bream(tab)
+  tab.click("Back to the pier")
+  for _ in 0..3 { waste_throw(tab) }
+  expect tab.stored(:local, "progress") is none
+  catch_wednesday_flounder(tab)
+  expect tab.is_visible("Supper is caught, in 5 throws") and tab.texts(css(".award")) == ["★☆☆"]
+  tab.reload()
+  expect tab.is_visible("Wednesday, caught in 5 throws")
+  expect tab.texts(css(".stars")).join(" ") == "☆☆☆ ☆☆☆ ★☆☆ ☆☆☆ ☆☆☆ ☆☆☆ ☆☆☆"
+}
+
+test "a replay improves on a day's best, and never spoils it" {
+  set_time_limit(120s)
+  (before, after) = each((1, "1 throw"), (4, "2 throws"))
+  tab = open_game()
+  tab.store(:local, "progress", `{"fewest_throws":{"wednesday":` + "{before}}}")
+  catch_wednesday_bream(tab)
+  tab.click("Back to the pier")
+  catch_wednesday_flounder(tab)
+  expect tab.texts(css(".award")) == ["★★☆"]
+  tab.click("Replay Wednesday")
+  expect tab.is_visible("Wednesday, caught in {after}") and tab.is_visible("5 throws left")
+  expect tab.texts(css(".tally p")) == ["Swimming 23", "Kept 0", "Released 0"]
+}
+
+test "two tabs whose nets are out at once both save their suppers" {
+  set_time_limit(120s)
+  first = open_game()
+  catch_wednesday_bream(first)
+  first.click("Back to the pier")
+  first.click("Wide")
+  second = open_game()
+  start_throw(first, -20, 43, 66)
+  start_throw(second, -22, 50, 64)
+  wait(6s)
+  for tab in [first, second] {
+    expect tab.texts(css(".stars")).join(" ") == "★★★ ☆☆☆ ★★☆ ☆☆☆ ☆☆☆ ☆☆☆ ☆☆☆"
+  }
 }
 
 test "each day shows the stars for its fewest throws" {

@@ -25,11 +25,34 @@ pub fn color_of(tab: BrowserTab, x: F64, y: F64) -> TestColor {
 
 pub fn readings(tab: BrowserTab) -> List<Text> { tab.texts(css(".setting b")) }
 
-// Sets the sliders, throws, and waits until the net is back on the pier.
-pub fn throw(tab: BrowserTab, direction: Int, strength: Int, spin: Int) {
+pub fn start_throw(tab: BrowserTab, direction: Int, strength: Int, spin: Int) {
   tab.type("Direction", "{direction}")
   tab.type("Strength", "{strength}")
   tab.type("Spin", "{spin}")
   tab.click("Throw")
+}
+
+// Sets the sliders, throws, and waits until the net is back on the pier.
+pub fn throw(tab: BrowserTab, direction: Int, strength: Int, spin: Int) {
+  start_throw(tab, direction, strength, spin)
   wait(6s)
+}
+
+// This one lands shut, on empty water.
+pub fn waste_throw(tab: BrowserTab) {
+  throw(tab, 45, 0, 0)
+  tab.click("Back to the pier")
+}
+
+// Wednesday's supper takes these two throws. The first has to open the evening, but the flounder
+// stay where they are.
+pub fn catch_wednesday_bream(tab: BrowserTab) {
+  tab.click(css(".days button", showing: "Wed"))
+  tab.click("Fine")
+  throw(tab, 0, 70, 57)
+}
+
+pub fn catch_wednesday_flounder(tab: BrowserTab) {
+  tab.click("Wide")
+  throw(tab, -20, 43, 66)
 }

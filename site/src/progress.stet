@@ -8,6 +8,11 @@ pub Progress is Json
 pub fn Progress.best(self, day: Day) -> Int? { @fewest_throws.get(day.name) }
 
 pub fn Progress.record(edit self, day: Day, throws: Int) {
+  // What's saved is the throws that were taken, unless the day has been caught in fewer.
+  claim @best(day)
+    == if old @best(day) is some(before) and before < throws { before } else { throws }
+  claim every other: Day { other == day or @best(other) == old @best(other) }
+
   // A worse evening never replaces a better one.
   claim @best(day) is some(best) and best <= throws
   claim every name, before in old @fewest_throws {

@@ -4,3 +4,17 @@ test "the best result is the one that's kept, and the week goes on from the firs
   progress.record(:wednesday, 1)
   expect progress.best(:monday) == 2 and progress.first_open_day() == :tuesday
 }
+
+test stars_for {
+  1 => "★★★"
+  2 => "★★☆"
+  3 => "★★☆"
+  4 => "★☆☆"
+  5 => "★☆☆"
+}
+
+test "once the whole week is caught, it starts again from Monday" {
+  var progress = Progress {}
+  for day in Day.all { progress.record(day, 2) }
+  expect progress.first_open_day() == :monday
+}
