@@ -1,5 +1,5 @@
-import test_tabs { css, role }
-import ./playing { open_game, throw }
+import test_tabs { BrowserTab, css, role }
+import ./playing { catch_wednesday_bream, catch_wednesday_flounder, open_game, throw }
 
 with test_tabs
 
@@ -18,6 +18,37 @@ test "a haul is laid out longest first, and to scale against the ordered length"
   fish = tab.bounding_boxes(css(".fish"))
   expect fish[0].height == mark.height * 1.5
   expect fish.count(box => box.y < mark.y) == 10
+}
+
+fn rank(tab: BrowserTab, kind: Str) -> List<Text> {
+  tab.texts(css(".rank[aria-label={kind}] :is(header p, .mark, .none, li)"))
+}
+
+test "every fish of a haul is laid out, ordered or not, and none from the haul before" {
+  set_time_limit(120s)
+  tab = open_game()
+  catch_wednesday_bream(tab)
+  expect tab.is_visible(
+    "You caught 7, kept 3 and released 4. On the way down, 6 dived out under the weights."
+  )
+  expect tab.texts(css(".rank h3")) == ["Bream", "Flounder", "Mullet"]
+  expect rank(tab, "Bream")
+    == ["3 of 3 in the basket", "22 cm", "32 kept", "30 kept", "26 kept", "23 spare", "17 short"]
+  expect rank(tab, "Flounder") == ["0 of 2 in the basket", "28 cm", "None this time"]
+  expect rank(tab, "Mullet") == ["not on the order", "27 spare", "25 spare"]
+  expect tab.count(css(".award")) == 0 and tab.texts(css("footer button")) == ["Back to the pier"]
+  tab.click("Back to the pier")
+  expect tab.texts(css(".tally p")) == ["Swimming 16", "Kept 3", "Released 4"]
+  expect tab.texts(css(".supper li strong")) == ["3 of 3", "0 of 2"]
+  expect tab.texts(css(".supper .filled b")) == ["3 bream"]
+
+  catch_wednesday_flounder(tab)
+  expect tab.is_visible("Supper is caught, in 2 throws")
+  expect rank(tab, "Bream") == ["3 of 3 in the basket", "22 cm", "None this time"]
+  expect rank(tab, "Flounder") == ["2 of 2 in the basket", "28 cm", "39 kept", "34 kept"]
+  expect tab.texts(css(".rank h3")) == ["Bream", "Flounder"]
+  expect tab.texts(css("footer button"))
+    == ["Replay Wednesday", "Back to the pier", "On to Thursday"]
 }
 
 test "the six mullet of 30 cm or less slip through a wide mesh" {
