@@ -24,11 +24,11 @@ pub fn cove(lines: List<Line>, schools: List<School>, depth: F64 = 1.5) -> Eveni
 }
 
 // Throws, and waits until the haul is laid out.
-pub fn play(edit evening: Evening, aim: Aim, mesh: Mesh) -> Cast {
+pub fn play(edit evening: Evening, aim: Aim, mesh: Mesh, step: F64 = tick) -> Cast {
   evening.gather_net()
   evening.throw(aim, mesh)
   loop {
-    evening.step(tick)
+    evening.step(step)
     if evening.phase is :laid_out(cast) { return cast }
   }
 }

@@ -1,4 +1,4 @@
-import ./aim { Aim }
+import ./aim { Aim, Percent }
 import ./evening { Evening }
 import ./helpers { play, tick }
 import ./net { Mesh }
@@ -16,11 +16,61 @@ table perfect_throw(day: Day) -> (Aim, Mesh) {
 
 test "every supper can be caught in one throw of the net" {
   day = each(Day.all)
+
+  // The page's steps are this long on a slow screen, on a usual one and on a fast one.
+  step = each(0.02, tick, 1.0 / 144.0)
   var evening = Evening(day.plan())
-  while evening.seconds < 9.0 { evening.step(tick) }
+  while evening.seconds < 9.0 { evening.step(step) }
   (aim, mesh) = perfect_throw(day)
-  _ = play(edit evening, aim, mesh)
+  _ = play(edit evening, aim, mesh, step: step)
   expect evening.ledger.is_order_filled()
+}
+
+test "an evening starts with every fish of its schools, from each kind's longest to its shortest" {
+  plan = each(Day.all).plan()
+  fish = Evening(plan).ledger.listed_as(:swimming)
+  expect fish.size == plan.schools.sum(school => school.count)
+  for school in plan.schools {
+    lengths = fish.filter(one => one.kind == school.kind).map(one => one.length)
+    expect lengths.size == school.count
+    expect lengths.min() == school.kind.shortest and lengths.max() == school.kind.longest
+  }
+}
+
+// The claims take each fish's place as they find it, so they'd allow one to be moved into the net
+// or out of it unfairly. Each throw here is aimed at a fish, so that the net has some to meet.
+test "through a whole evening, no fish leaves the water, jumps, or passes through a mesh that holds it" (
+  day: Day,
+  quarry: u8,
+  spin: Percent,
+  mesh: Mesh,
+) {
+  set_time_limit(120s)
+  var evening = Evening(day.plan())
+  while evening.can_throw() {
+    target = evening.swimmers[Int(quarry) * (evening.throws + 1) % evening.swimmers.size]
+    evening.throw(Aim { spin }.toward(target.place), mesh)
+    while evening.phase is not :laid_out(_) {
+      before = copy evening
+      evening.step(0.02)
+      expect_fair_swimming(before, evening)
+    }
+
+    evening.gather_net()
+  }
+}
+
+fn expect_fair_swimming(before: Evening, after: Evening) {
+  for was in before.in_the_water() {
+    now = after.swimmers[was.fish.id]
+    expect -after.depth < now.height < 0.0
+    expect now.place.distance_to(was.place) < 0.2
+    :casting(sinking) = before.phase else continue
+    if sinking.net.stage == :sinking and after.phase is :casting(cast) | :hauling(cast, _) {
+      has_crossed = sinking.net.surrounds(was.place) != cast.net.surrounds(now.place)
+      if has_crossed and was.fish.length > cast.net.mesh.gap { expect now.height < cast.net.height }
+    }
+  }
 }
 
 test "no order names a kind twice" {
