@@ -1,5 +1,5 @@
-import test_tabs { BrowserTab, css, role }
-import ./playing { catch_wednesday_bream, catch_wednesday_flounder, open_game, throw }
+import test_tabs { BrowserTab, css, role, wait }
+import ./playing { catch_wednesday_bream, catch_wednesday_flounder, open_game, start_throw, throw }
 
 with test_tabs
 
@@ -36,6 +36,7 @@ test "every fish of a haul is laid out, ordered or not, and none from the haul b
     == ["3 of 3 in the basket", "22 cm", "32 kept", "30 kept", "26 kept", "23 spare", "17 short"]
   expect rank(tab, "Flounder") == ["0 of 2 in the basket", "28 cm", "None this time"]
   expect rank(tab, "Mullet") == ["not on the order", "27 spare", "25 spare"]
+  expect tab.texts(css(".rank .kept b")) == ["32", "30", "26"]
   expect tab.count(css(".award")) == 0 and tab.texts(css("footer button")) == ["Back to the pier"]
   tab.click("Back to the pier")
   expect tab.texts(css(".tally p")) == ["Swimming 16", "Kept 3", "Released 4"]
@@ -72,9 +73,13 @@ test "five empty throws end the evening, and it can be started again" {
     tab.press("escape")
   }
 
-  throw(tab, 45, 0, 0)
+  // The evening isn't over while the last net is still out.
+  start_throw(tab, 45, 0, 0)
+  expect tab.is_disabled("Throw") and not tab.is_visible("Start again")
+  wait(6s)
   expect tab.is_visible("The light has gone, and supper is short")
   tab.click("Back to the pier")
+  expect tab.is_visible("It's too dark to throw again.")
   expect not tab.is_visible(role(:button, "Throw"))
   tab.click("Start again")
   expect tab.is_enabled("Throw") and tab.is_visible("0 of 7 suppers caught")

@@ -13,6 +13,7 @@ test "a throw over Monday's fourteen mullet keeps the three longest" {
     == ["3 mullet", "28 cm or longer", "0 of 3"]
   throw(tab, -22, 50, 64)
   tab.click("Back to the pier")
+  expect tab.is_visible("Supper is in the basket.")
   expect tallies(tab) == ["Swimming 16", "Kept 3", "Released 11"]
   expect [1, 2, 3].map(place => tab.count(css(".tally:nth-of-type({place}) i"))) == [16, 3, 11]
   expect tab.texts(css(".supper .filled strong")) == ["3 of 3"]

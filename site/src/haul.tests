@@ -56,3 +56,13 @@ test "a fish that swims in under the weights is caught, and hides no escape" {
   expect Haul.of(cast, ledger).story()
     == "You caught 1, kept 1 and released 0. On the way down, 1 dived out under the weights."
 }
+
+test "the story counts the kept and the released, however large the haul" (wanted: u8, extra: u8) {
+  (kept, released) = (Int(wanted) + 1, Int(extra))
+  order = Order([Line { kind: :sardine, count: kept, min_length: 13 }])
+  var ledger = Ledger(order, List.filled(kept + released, (Kind.sardine, 15)))
+  caught = List.filled_by(kept + released, id => id)
+  ledger.land(caught)
+  expect Haul.of(Cast { net: Net { aim: Aim {}, mesh: :fine }, caught }, ledger).story()
+    == "You caught {kept + released}, kept {kept} and released {released}."
+}

@@ -13,6 +13,14 @@ test "the keys set up a throw, and make it just once" {
   expect tab.value("Spin") == "48" and tab.is_visible("4 throws left")
 }
 
+test "each number key chooses its mesh" {
+  tab = open_game()
+  for (key, gap) in [("3", 30), ("2", 20), ("1", 11)] {
+    tab.press(key)
+    expect readings(tab)[3] == "holds over {gap} cm"
+  }
+}
+
 test "a held arrow key keeps turning" {
   tab = open_game()
   tab.key_down("right")

@@ -1,5 +1,5 @@
 import test_tabs { BrowserTab, css, wait }
-import ./playing { on_cove, open_game, readings }
+import ./playing { on_cove, open_game, readings, start_throw }
 
 with test_tabs
 
@@ -16,6 +16,27 @@ test "a click aims, and doesn't throw" {
   tab.pointer_up()
   expect readings(tab)[..3] == ["14° right", "8.2 m", "partly open"]
   expect tab.is_visible("5 throws left")
+}
+
+test "the right button doesn't aim" {
+  tab = open_game()
+  (x, y) = on_cove(tab, 936.0, 354.0)
+  tab.point_at(css(".cove"), x, y)
+  tab.right_click(css(".cove"))
+  expect readings(tab)[0] == "straight out"
+}
+
+test "a net waits in the air while its tab is hidden" {
+  tab = open_game()
+  tab.click("Throw")
+  wait(250ms)
+  tab.hide()
+  wait(1m)
+  tab.show()
+  wait(250ms)
+  expect tab.is_visible("The net opens…")
+  wait(1s)
+  expect tab.is_visible("The weights are sinking…")
 }
 
 test "holding winds up the spin, dragging moves the aim, and letting go throws" {
@@ -36,12 +57,24 @@ test "holding winds up the spin, dragging moves the aim, and letting go throws" 
   expect tab.is_visible("4 throws left") and readings(tab)[0] == "14° left"
 }
 
+type Interruption = escape | leaving_the_picture | leaving_the_tab | another_day
+
 test "a wind-up that's called off costs no throw, and puts the spin back" {
+  set_time_limit(120s)
   tab = open_game()
   press_on_water(tab)
   wait(750ms)
   expect tab.value("Spin") != "45"
-  if each(true, false) { tab.press("escape") } else { tab.hover(css("h1")) }
+  match each(Interruption.all) {
+    :escape => tab.press("escape")
+    :leaving_the_picture => tab.hover(css("h1"))
+    :leaving_the_tab => {
+      tab.hide()
+      tab.show()
+    }
+    :another_day => tab.press_in("Friday", "enter")
+  }
+
   tab.pointer_up()
   expect tab.is_visible("5 throws left") and tab.value("Spin") == "45"
 }
@@ -52,6 +85,7 @@ test "a second finger neither aims nor throws, and a canceled touch costs nothin
   tab.finger_down(css(".cove"), x, y)
   wait(750ms)
   tab.finger_down(css(".cove"), 30.0, 200.0, finger: 2)
+  tab.finger_move(css(".cove"), 60.0, 200.0, finger: 2)
   tab.finger_up(finger: 2)
   tab.cancel_touch()
   wait(500ms)
@@ -72,4 +106,27 @@ test "the side view shows the weights resting on the sand, at the ring's closed 
   zoom = tab.bounding_box(side).width / 640.0
   expect tab.color_at(side, 495.0 * zoom, 280.0 * zoom).r == 255
   expect tab.color_at(side, 510.0 * zoom, 280.0 * zoom).r < 200
+}
+
+// Counts the sandy points on a row of the side view that's 14 cm above the bottom.
+fn flounder_in_view(tab: BrowserTab) -> Int {
+  side = css(".cutaway canvas")
+  zoom = tab.bounding_box(side).width / 640.0
+  colors = List.filled_by(20, i => tab.color_at(side, (120.0 + F64(i) * 20.0) * zoom, 267.0 * zoom))
+  colors.count(color => color.r > 140 and color.b < 110)
+}
+
+test "the side view shows flounder on the sand, and still shows them once they're in the net" {
+  set_time_limit(120s)
+  tab = open_game()
+  tab.click("Wednesday")
+  expect tab.is_visible("From the side, 2.0 m deep")
+  tab.click("Fine")
+  start_throw(tab, -20, 43, 66)
+  wait(250ms)
+  expect flounder_in_view(tab) >= 2
+
+  // A fine mesh sinks so slowly that two of the four creep out from under it.
+  wait(4s)
+  expect tab.is_visible("On the bottom, with 2 fish in the net") and flounder_in_view(tab) >= 2
 }
