@@ -1,6 +1,6 @@
 // One evening on the pier. This is where it's decided which fish are caught.
 import ./aim { Aim }
-import ./ledger { Ledger }
+import ./ledger { Ledger, is_chosen_over }
 import ./net { Mesh, Net, has_met_bottom, radius_at_depth }
 import ./plan { Plan }
 import ./swimming { Swimmer, Water }
@@ -144,6 +144,15 @@ pub fn Evening.step(edit self, elapsed: F64) {
   claim if old @phase is :casting(_) and @phase is :hauling(cast, _) {
     every id, entry in (old @ledger).entries {
       cast.caught.has(id) == (entry.status != @ledger.entries[id].status)
+    }
+  }
+
+  // The haul is sorted as a whole, so that it's the longest of a kind that are kept.
+  claim every kept, longer in @ledger.entries {
+    every released, shorter in @ledger.entries {
+      if is_chosen_over((old @ledger).entries, @ledger.entries, kept, released) {
+        longer.fish.length >= shorter.fish.length
+      }
     }
   }
 

@@ -74,7 +74,7 @@ pub fn Ledger.is_order_filled(self) -> Bool {
 }
 
 // Two swimming fish of one kind were landed, and the first was kept but the second wasn't.
-spec fn is_chosen_over(before: [Entry], after: [Entry], kept: Int, released: Int) -> Bool {
+pub spec fn is_chosen_over(before: [Entry], after: [Entry], kept: Int, released: Int) -> Bool {
   require before.size == after.size, 0 <= kept < after.size, 0 <= released < after.size
 
   before[kept].status == :swimming

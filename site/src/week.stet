@@ -24,6 +24,9 @@ const first_meeting = 10.0
 pub fn Day.next(self) -> Day? { Day.all.get(Int(self) + 1) }
 
 pub fn Day.plan(self) -> Plan {
+  // These are the depths at which the ring is proved to have drawn inward without shutting.
+  claim 0.01 <= result.depth <= 7.0
+
   match self {
     :monday => Plan {
       dish: "Grilled mullet with lemon",
