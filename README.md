@@ -20,21 +20,28 @@ A supper earns three stars in one throw, two in two or three throws, and one oth
 
 ## The rules, and what's proved
 
-These are proved, in site/src/evening.stet, ledger.stet, haul.stet and progress.stet.
+These are proved, in the rules' files in site/src.
 
 - **A swimming fish is caught exactly when the weights meet the bottom, it's inside their ring, and it's too big for the mesh.** "Inside" goes by the middle of the fish, and "too big" means longer than the mesh's limit.
-- **Every fish is listed as swimming, kept or released, and none is counted twice.** The three lists add up to all the fish. During an evening no fish appears, vanishes or changes its kind or length, and one that's kept or released stays that way.
-- No fish is kept that's too short, wasn't ordered, or is over the order's count. None is released while the order still needs it.
-- Given a haul, each of its fish is laid out once, under its kind, longest first. Carrying the catch to the board is only tested.
-- Recording a result never makes a day's best worse.
+- That moment, and the ring's place and size, follow from the aim and the mesh that were thrown. Nothing steers a net that has left the hand. On every day's bottom, the ring is smaller than it landed, and still open.
+- **Every fish is listed as swimming, kept or released, and none is counted twice.** The three lists add up to all the fish. During an evening no fish appears, vanishes or changes its kind or length, one that's kept or released stays that way, and the order and the depth stay the same.
+- No fish is kept that's too short, wasn't ordered, or is over the order's count. None is released while the order still needs it, or while a shorter one of its kind is kept from the same haul. No order names a kind twice.
+- A throw is taken exactly when the net is in hand, the order isn't filled, and fewer than five have been taken. It counts as one.
+- A haul is just the fish that left the water as the weights met the bottom, and it stays the same until it's put away. It's sorted into kinds, with each fish there once, longest first, and rightly called kept, short or spare.
+- The counts of escapes take in each fish that was inside the ring at the splash and wasn't caught, once, and no other.
+- Recording a result leaves the day's best as the fewer of that result and its earlier best, and changes no other day.
 
-These are only tested.
+The proofs stop at the page. No claim says what a view or a canvas draws, or what game.stet passes to the rules. The rule of the catch also takes each fish's place as it finds it, and shares some formulas with the code. So these are only tested.
 
-- The net's flight and sinking, and how fish school, bolt and dive. That includes a fish that's too big for the mesh crossing the ring only below the weights.
-- That the longest fish of a haul are the ones kept, and that each supper can be caught in one throw.
-- The pointer, touch, keys and saving, and the figures and lists that the page shows. The drawing is checked at a few pixels, and otherwise by eye.
+- The formulas for the throw's bearing and time in the air, how far it opens, how fast it sinks and closes, and the distance between two places.
+- How fish school, bolt and dive. That includes their staying in the water, never jumping from place to place, and crossing the ring only below the weights if they're too big for the mesh.
+- That an evening starts with its day's fish, and that each supper can be caught in one throw, at three frame rates.
+- That the pointer, touch, keys and sliders set the throw that's made.
+- That a caught supper is saved with the throws that it took, even with two tabs playing, and the stars that this earns.
+- That the board, its sentence about the haul, the order and the lists show what the rules worked out.
+- That the dotted ring, and the weights in the water, are drawn on the ring that catches fish. The rest of the drawing is checked at a few pixels, and otherwise by eye.
 
-The sounds run in the tests, but nobody has listened to them.
+Nothing checks that the board's pictures show the right kind of fish, or that muting silences the page. The sounds run in the tests, but nobody has listened to them.
 
 ## Choices where the brief is silent
 
