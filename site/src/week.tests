@@ -2,6 +2,7 @@ import ./aim { Aim, Percent }
 import ./evening { Evening }
 import ./helpers { play, tick }
 import ./net { Mesh }
+import ./picture/camera
 
 // A search found these. Each is thrown nine seconds into the evening.
 table perfect_throw(day: Day) -> (Aim, Mesh) {
@@ -34,6 +35,17 @@ test "an evening starts with every fish of its schools, from each kind's longest
     lengths = fish.filter(one => one.kind == school.kind).map(one => one.length)
     expect lengths.size == school.count
     expect lengths.min() == school.kind.shortest and lengths.max() == school.kind.longest
+  }
+}
+
+test "mullet that bolt out to sea aren't drawn on the hills" {
+  var evening = Evening(Day.wednesday.plan())
+  evening.throw(Aim { direction: -10, strength: 75, spin: 56 }, :fine)
+  while evening.seconds < 9.0 {
+    evening.step(0.02)
+    for swimmer in evening.in_the_water() {
+      expect camera.project(swimmer.place, altitude: swimmer.height).y > camera.shoreline
+    }
   }
 }
 
