@@ -3,6 +3,7 @@ import ./aim { Aim }
 import ./ledger { Ledger, is_chosen_over }
 import ./net { Mesh, Net, has_met_bottom, radius_at_depth }
 import ./plan { Plan }
+import ./space { far_shallows }
 import ./swimming { Swimmer, Water }
 
 pub const throws_allowed = 5
@@ -29,6 +30,12 @@ pub type Evening {
     names_fish_once(cast.covered, @swimmers.size) and names_fish_once(cast.caught, @swimmers.size)
   }
   claim every method { is_same_cove(old self, self) }
+  // No fish runs aground on the far shore, whatever frightens it.
+  claim every method { if is_every_fish_afloat(old @swimmers) { is_every_fish_afloat(@swimmers) } }
+
+spec fn is_every_fish_afloat(swimmers: [Swimmer]) -> Bool {
+  every swimmer in swimmers { not (swimmer.place.y > far_shallows) }
+}
 
 // Each id is that of one of the cove's fish, and none is there twice.
 spec fn names_fish_once(ids: [Int], fish_count: Int) -> Bool {

@@ -1,5 +1,8 @@
 // Places in the cove, in meters from the end of the pier.
 
+// Beyond this the water is too shallow to swim in. It's further out than any net reaches.
+pub const far_shallows = 15.0
+
 // A point or a velocity as seen from above, where x is to the right and y is out to sea.
 pub data Point { x: F64 = 0.0, y: F64 = 0.0 }
 pub Point is vector

@@ -3,6 +3,7 @@ import ./evening { Evening }
 import ./helpers { play, tick }
 import ./net { Mesh }
 import ./picture/camera
+import ./space { far_shallows }
 
 // A search found these. Each is thrown nine seconds into the evening.
 table perfect_throw(day: Day) -> (Aim, Mesh) {
@@ -76,6 +77,7 @@ fn expect_fair_swimming(before: Evening, after: Evening) {
   for was in before.in_the_water() {
     now = after.swimmers[was.fish.id]
     expect -after.depth < now.height < 0.0
+    expect was.place.y <= far_shallows and now.place.y <= far_shallows
     expect now.place.distance_to(was.place) < 0.2
     :casting(sinking) = before.phase else continue
     if sinking.net.stage == :sinking and after.phase is :casting(cast) | :hauling(cast, _) {
