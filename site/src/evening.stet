@@ -31,7 +31,9 @@ pub type Evening {
   }
   claim every method { is_same_cove(old self, self) }
   // No fish runs aground on the far shore, whatever frightens it.
-  claim every method { if is_every_fish_afloat(old @swimmers) { is_every_fish_afloat(@swimmers) } }
+  claim every method {
+    if is_every_fish_afloat(old @swimmers) { is_every_fish_afloat(@swimmers) }
+  }
 
 spec fn is_every_fish_afloat(swimmers: [Swimmer]) -> Bool {
   every swimmer in swimmers { not (swimmer.place.y > far_shallows) }
@@ -221,6 +223,7 @@ fn Evening.move_fish(edit self, elapsed: F64, net: Net?, inside: [Int] = []) {
   for swimmer in others {
     var next = swimmer.after(elapsed, water, others)
     if net is some(thrown) { next.meet_mesh(thrown, inside.has(swimmer.fish.id)) }
+    next.meet_shallows()
     @swimmers[swimmer.fish.id] = next
   }
 }

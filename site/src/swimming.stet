@@ -2,7 +2,7 @@
 import math { tau }
 import ./fish { Fish, Kind }
 import ./net { Net }
-import ./space { Point, mix }
+import ./space { Point, far_shallows, mix }
 
 // A fish keeps this far above the sand, so the gap under the weights shuts just before they land.
 const belly_room = 0.1
@@ -154,5 +154,13 @@ pub fn Swimmer.meet_mesh(edit self, net: Net, was_inside: Bool) {
     @height = min(@height, net.roof_at(inside.length() / net.radius))
   } else if offset.length() < net.radius + 0.01 {
     @place = net.center + offset.with_length(net.radius + 0.01)
+  }
+}
+
+// A fish that reaches the shallows turns along them.
+pub fn Swimmer.meet_shallows(edit self) {
+  if @place.y > far_shallows {
+    @place.y = far_shallows
+    @velocity.y = min(@velocity.y, 0.0)
   }
 }
