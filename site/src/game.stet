@@ -45,9 +45,9 @@ pub fn throw() {
 }
 
 // Only the first finger down has the net.
-pub fn press(pointer: Int, place: Point) {
+pub fn press(pointer: Int, place: Point, time: F64) {
   if not @can_throw or @windup is not none { return }
-  @windup = Windup { pointer, spin_before: @aim.spin }
+  @windup = Windup { pointer, spin_before: @aim.spin, pressed_at: time }
   @aim = @aim.toward(place)
 }
 
@@ -55,9 +55,10 @@ pub fn drag(pointer: Int, place: Point) {
   if @windup?.pointer == pointer { @aim = @aim.toward(place) }
 }
 
-pub fn let_go(pointer: Int, is_over_cove: Bool) {
-  if @windup?.pointer != pointer { return }
-  if @is_winding and is_over_cove { throw() } else { call_off() }
+pub fn let_go(pointer: Int, is_over_cove: Bool, time: F64) {
+  held = @windup else return
+  if held.pointer != pointer { return }
+  if is_over_cove and held.is_throw(time) { throw() } else { call_off() }
 }
 
 pub fn call_off() {

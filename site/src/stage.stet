@@ -102,10 +102,12 @@ view Cove() {
     height={(camera.height * @density).to_int_clamped()}
     role="img"
     aria-label="The cove"
-    on.pointerdown={if event.button == 0 { game.press(event.id, water_under(event)) }}
+    on.pointerdown={
+      if event.button == 0 { game.press(event.id, water_under(event), event.time_stamp) }
+    }
     on.pointermove={game.drag(event.id, water_under(event))}
-    on.pointerup={game.let_go(event.id, is_over_cove(event))}
-    on.pointercancel={game.let_go(event.id, false)}
+    on.pointerup={game.let_go(event.id, is_over_cove(event), event.time_stamp)}
+    on.pointercancel={game.let_go(event.id, false, event.time_stamp)}
     on.contextmenu={event.prevent_default()}
     on.mount={await animate(element)}
   ></canvas>

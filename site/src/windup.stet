@@ -5,7 +5,14 @@ import ./aim { Percent }
 const tap_seconds = 0.25
 const seconds_to_full_spin = 2.0
 
-pub data Windup { pointer: Int, spin_before: Percent, seconds: F64 = 0.0 }
+// The press has its event's time, in milliseconds. The seconds are counted from frame to frame.
+pub data Windup { pointer: Int, spin_before: Percent, pressed_at: F64, seconds: F64 = 0.0 }
+
+// Whether letting go at this time throws the net.
+pub fn Windup.is_throw(self, released_at: F64) -> Bool {
+  _ = released_at
+  @spin() is not none
+}
 
 // The spin rises to its most and falls again, over and over. It's none while the press is a tap.
 pub fn Windup.spin(self) -> Percent? {
