@@ -18,6 +18,16 @@ test "a click aims, and doesn't throw" {
   expect tab.is_visible("5 throws left")
 }
 
+test "a press of a fifth of a second only aims, and one of three tenths throws" {
+  (length, left) = each((200ms, "5 throws left"), (300ms, "4 throws left"))
+  tab = open_game()
+  wait(1s)
+  press_on_water(tab)
+  wait(length)
+  tab.pointer_up()
+  expect tab.is_visible(left)
+}
+
 test "the right button doesn't aim" {
   tab = open_game()
   (x, y) = on_cove(tab, 936.0, 354.0)

@@ -10,6 +10,12 @@ pub data Windup { pointer: Int, spin_before: Percent, pressed_at: F64, seconds: 
 
 // Whether letting go at this time throws the net.
 pub fn Windup.is_throw(self, released_at: F64) -> Bool {
+  // A quick click never costs a throw, however many seconds the frames have counted.
+  claim if released_at - @pressed_at < 250.0 { not result }
+
+  // A longer press throws once the player has seen the spin start to rise, and not before.
+  claim if released_at - @pressed_at >= 250.0 { result == (@spin() is not none) }
+
   _ = released_at
   @spin() is not none
 }
