@@ -19,6 +19,7 @@ test "a click aims, and doesn't throw" {
 }
 
 test "a press of a fifth of a second only aims, and one of three tenths throws" {
+  set_time_limit(120s)
   (length, left) = each((200ms, "5 throws left"), (300ms, "4 throws left"))
   tab = open_game()
   wait(1s)

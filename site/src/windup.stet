@@ -16,8 +16,8 @@ pub fn Windup.is_throw(self, released_at: F64) -> Bool {
   // A longer press throws once the player has seen the spin start to rise, and not before.
   claim if released_at - @pressed_at >= 250.0 { result == (@spin() is not none) }
 
-  _ = released_at
-  @spin() is not none
+  // The first frame began before the press did, and on a busy page that can be long before.
+  released_at - @pressed_at >= tap_seconds * 1000.0 and @spin() is not none
 }
 
 // The spin rises to its most and falls again, over and over. It's none while the press is a tap.
