@@ -66,6 +66,16 @@ test "each day shows the stars for its fewest throws" {
   expect tab.is_visible("3 of 7 suppers caught")
 }
 
+test "a saved best of no throws counts for nothing, and spoils no other day" {
+  set_time_limit(120s)
+  tab = open_game()
+  tab.store(:local, "progress", `{"fewest_throws":{"monday":0,"tuesday":-3,"friday":2}}`)
+  throw(tab, -22, 50, 64)
+  tab.reload()
+  expect tab.texts(css(".stars")).join(" ") == "★★★ ☆☆☆ ☆☆☆ ☆☆☆ ★★☆ ☆☆☆ ☆☆☆"
+  expect tab.is_visible("2 of 7 suppers caught") and tab.is_visible("Tuesday's supper")
+}
+
 test "changing the day while the net is out leaves that throw behind" {
   set_time_limit(120s)
   tab = open_game()
