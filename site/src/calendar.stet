@@ -1,6 +1,6 @@
 // The days of the week, each with the stars that its supper has earned.
 import ./game
-import ./progress { stars_for }
+import ./progress { Throws, stars_for }
 import ./week { Day }
 
 pub view Calendar() {
@@ -17,7 +17,7 @@ pub view Calendar() {
   </section>
 }
 
-view DayButton(day: Day, best: Int?) {
+view DayButton(day: Day, best: Throws?) {
   outcome = best.map(throws => ", caught in {throws.with_noun("throw", "throws")}") else ""
 
   <button

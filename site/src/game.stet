@@ -4,7 +4,7 @@ import ./aim { Aim }
 import ./evening { Evening, throws_allowed }
 import ./haul { Haul }
 import ./net { Mesh }
-import ./progress { Progress }
+import ./progress { Progress, Throws }
 import ./space { Point, mix }
 import ./week { Day }
 import ./windup { Windup }
@@ -82,7 +82,7 @@ fn advance_evening(seconds: F64) {
   if @evening.ledger.is_order_filled() and not was_filled { save_result(@day, @evening.throws) }
 }
 
-fn save_result(played: Day, throws_taken: Int) {
+fn save_result(played: Day, throws_taken: Throws) {
   @saved.change(it => it.record(played, throws_taken))
 }
 

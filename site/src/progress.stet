@@ -2,21 +2,34 @@
 import json { Json }
 import ./week { Day }
 
+// No supper is caught without a throw.
+pub type Throws = Int where it >= 1
+
 pub data Progress { fewest_throws: Map<Text, Int> = Map() }
 pub Progress is Json
 
-pub fn Progress.best(self, day: Day) -> Int? { @fewest_throws.get(day.name) }
+pub fn Progress.best(self, day: Day) -> Throws? {
+  // A day's best is what's saved for it, so long as a player could have earned that.
+  claim every throws: Throws {
+    (result == throws) == (@fewest_throws.get(day.name) == throws)
+  }
 
-pub fn Progress.record(edit self, day: Day, throws: Int) {
+  @fewest_throws.get(day.name)
+}
+
+pub fn Progress.record(edit self, day: Day, throws: Throws) {
   // What's saved is the throws that were taken, unless the day has been caught in fewer.
   claim @best(day)
     == if old @best(day) is some(before) and before < throws { before } else { throws }
   claim every other: Day { other == day or @best(other) == old @best(other) }
 
+  // Whatever was saved, a supper that's caught in one throw gets its three stars.
+  claim if throws == 1 { @fewest_throws.get(day.name) == 1 }
+
   // A worse evening never replaces a better one.
   claim @best(day) is some(best) and best <= throws
   claim every name, before in old @fewest_throws {
-    @fewest_throws.get(name) is some(after) and after <= before
+    @fewest_throws.get(name) is some(after) and (before < 1 or after <= before)
   }
 
   @fewest_throws[day.name] = min(throws, @best(day) else throws)
@@ -26,7 +39,7 @@ pub fn Progress.first_open_day(self) -> Day {
   Day.all.first_where(day => @best(day) is none) else :monday
 }
 
-pub table stars_for(throws: Int) -> Str {
+pub table stars_for(throws: Throws) -> Str {
   1     => "★★★"
   2..=3 => "★★☆"
   else  => "★☆☆"
