@@ -14,7 +14,7 @@ pub fn Progress.best(self, day: Day) -> Throws? {
     (result == throws) == (@fewest_throws.get(day.name) == throws)
   }
 
-  @fewest_throws.get(day.name)
+  Throws.of(try @fewest_throws.get(day.name))
 }
 
 pub fn Progress.record(edit self, day: Day, throws: Throws) {
