@@ -7,8 +7,11 @@ import ./game
 import ./help { Help }
 import ./keys
 import ./sound { MuteButton }
+import ./speaker { BrowserSpeaker, Speaker }
 import ./stage { Stage }
 import ./supper { Supper }
+
+with Speaker = BrowserSpeaker {}
 
 view Page() {
   <main class="dark" on.keydown={keys.press(event)}>

@@ -1,73 +1,22 @@
-// The sounds of a throw, which are made from noise and plain tones, and the button that mutes them.
-import browser
+// When each sound is played, and the button that mutes them.
 import icons { Icon }
-import random
 import storage
 import ./game
-
-type Cue = silence | whoosh | splash | thud | fanfare
+import ./speaker { Cue, Speaker }
 
 live is_muted = storage.slot("muted", false)
 
-live cue: Cue = match game.evening.phase {
+live cue: Cue? = match game.evening.phase {
   :casting(cast) => if cast.net.stage == :flying { :whoosh } else { :splash }
   :hauling(_, _) => :thud
   :laid_out(_) if game.ledger.is_order_filled() => :fanfare
-  else => :silence
+  else => none
 }
-
-// A browser allows sound only after a click or a key press, so this is made for the first throw.
-var audio: AudioContext? = none
 
 task play_cues {
   restart on @cue
 
-  if @cue == :silence or @is_muted.value or not window.supports("AudioContext") { return }
-  context = @audio else AudioContext()
-  @audio = context
-  match @cue {
-    :whoosh => hiss(context, from: 350.0, to: 1500.0, loudness: 0.25, attack: 0.25)
-    :splash => hiss(context, from: 2800.0, to: 450.0, loudness: 0.5, attack: 0.02)
-    :thud => tone(context, 98.0, 0.0)
-    :fanfare => for i, pitch in [392.0, 493.9, 587.3, 784.0] { tone(context, pitch, F64(i) * 0.11) }
-    :silence => {}
-  }
-}
-
-// A second of noise, through a filter that slides from one pitch to another.
-fn hiss(context: AudioContext, from: F64, to: F64, loudness: F64, attack: F64) {
-  rate = 22050
-  var rng = random.new(1)
-  var samples = List.filled_by(rate, _ => F32(rng.float() * 2.0 - 1.0))
-  buffer = context.create_buffer(1, rate, rate)
-  buffer.copy_to_channel(samples, 0)
-
-  now = context.current_time
-  filter = BiquadFilterNode(context, type: :bandpass)
-  filter.frequency.set_value_at_time(from, now)
-  filter.frequency.exponential_ramp_to_value_at_time(to, now + 0.7)
-  filter.connect(envelope(context, now, loudness, attack))
-  source = AudioBufferSourceNode(context, buffer: buffer)
-  source.connect(filter)
-  source.start(now)
-}
-
-fn tone(context: AudioContext, pitch: F64, delay: F64) {
-  start = context.current_time + delay
-  source = OscillatorNode(context, frequency: pitch, type: :triangle)
-  source.connect(envelope(context, start, 0.18, 0.01))
-  source.start(start)
-  source.stop(start + 1.0)
-}
-
-// A way to the speakers that swells, and has died away a second after it starts.
-fn envelope(context: AudioContext, start: F64, loudness: F64, attack: F64) -> GainNode {
-  volume = GainNode(context)
-  volume.gain.set_value_at_time(0, start)
-  volume.gain.linear_ramp_to_value_at_time(loudness, start + attack)
-  volume.gain.exponential_ramp_to_value_at_time(0.001, start + 1.0)
-  volume.connect(context.destination)
-  volume
+  if @cue is some(cue) and not @is_muted.value { Speaker.play(cue) }
 }
 
 pub view MuteButton() {

@@ -1,10 +1,38 @@
 import test_tabs
-import ./playing { open_game }
+import ./playing { open_game, throw, waste_throw }
 
-test "muting lasts through a reload" with test_tabs {
+type FakeSpeaker {}
+
+FakeSpeaker is Speaker {
+  fn play(self, _cue: Cue) {}
+}
+
+with test_tabs, Speaker = FakeSpeaker {}
+
+fn heard() -> List<Cue> { Speaker.play.calls.map(call => call.args.cue) }
+
+test "each part of a throw sounds once, and only a supper gets the fanfare" {
+  set_time_limit(120s)
+  tab = open_game()
+  waste_throw(tab)
+  expect heard() == [:whoosh, :splash, :thud]
+  tab.click("Tuesday")
+  tab.click("Monday")
+  throw(tab, -22, 50, 64)
+  expect heard()[3..] == [:whoosh, :splash, :thud, :fanfare]
+}
+
+test "a muted page plays nothing, even after a reload, until it's unmuted" {
+  set_time_limit(120s)
   tab = open_game()
   expect tab.attribute("Mute", "aria-pressed") == "false"
   tab.click("Mute")
   tab.reload()
   expect tab.attribute("Mute", "aria-pressed") == "true"
+  throw(tab, -22, 50, 64)
+  tab.click("On to Tuesday")
+  tab.click("Mute")
+  expect heard() == []
+  tab.click("Throw")
+  expect heard() == [:whoosh]
 }
