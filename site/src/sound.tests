@@ -1,10 +1,11 @@
-import test_tabs
+import test_tabs { wait }
 import ./playing { open_game, throw, waste_throw }
 
 type FakeSpeaker {}
 
 FakeSpeaker is Speaker {
   fn play(self, _cue: Cue) {}
+  fn stop(self) {}
 }
 
 with test_tabs, Speaker = FakeSpeaker {}
@@ -35,4 +36,13 @@ test "a muted page plays nothing, even after a reload, until it's unmuted" {
   expect heard() == []
   tab.click("Throw")
   expect heard() == [:whoosh]
+}
+
+test "muting cuts off a splash that has just begun" {
+  tab = open_game()
+  tab.click("Throw")
+  wait(1500ms)
+  expect heard() == [:whoosh, :splash] and Speaker.stop.calls.is_empty()
+  tab.click("Mute")
+  expect Speaker.stop.calls.size == 1
 }

@@ -7,6 +7,8 @@ pub type Cue = whoosh | splash | thud | fanfare
 // A test can't hear a browser, so it listens here.
 pub port Speaker {
   play(cue: Cue)
+  // Cuts off whatever is still sounding.
+  stop()
 }
 
 // A browser allows sound only after a click or a key press, so this is made for the first throw.
@@ -26,6 +28,8 @@ pub BrowserSpeaker is Speaker {
       :fanfare => for i, pitch in [392.0, 493.9, 587.3, 784.0] { tone(context, pitch, F64(i) * 0.11) }
     }
   }
+
+  fn stop(self) {}
 }
 
 // A second of noise, through a filter that slides from one pitch to another.
