@@ -1,5 +1,5 @@
 import test_tabs { wait }
-import ./playing { open_game, throw, waste_throw }
+import ./playing { open_game, start_throw, throw, waste_throw }
 
 type FakeSpeaker {}
 
@@ -45,4 +45,18 @@ test "muting cuts off a splash that has just begun" {
   expect heard() == [:whoosh, :splash] and Speaker.stop.calls.is_empty()
   tab.click("Mute")
   expect Speaker.stop.calls.size == 1
+}
+
+// The board covers the button during the fanfare, but the setting is shared with other tabs.
+test "whenever another tab mutes, the sound stops, and nothing more is played" {
+  set_time_limit(120s)
+  (moment, cues_so_far) = each((500ms, 1), (1500ms, 2), (3s, 3), (5s, 4))
+  tab = open_game()
+  start_throw(tab, -22, 50, 64)
+  wait(moment)
+  expect heard().size == cues_so_far and Speaker.stop.calls.is_empty()
+  tab.store(:local, "muted", "true")
+  expect Speaker.stop.calls.size == 1
+  wait(5s - moment)
+  expect heard().size == cues_so_far
 }
