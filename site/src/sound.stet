@@ -19,6 +19,12 @@ task play_cues {
   if @cue is some(cue) and not @is_muted.value { Speaker.play(cue) }
 }
 
+task stop_when_muted {
+  run while @is_muted.value
+
+  Speaker.stop()
+}
+
 pub view MuteButton() {
   <button
     class="ghost icon"
