@@ -79,10 +79,16 @@ fn expect_fair_swimming(before: Evening, after: Evening) {
     expect -after.depth < now.height < 0.0
     expect was.place.y <= far_shallows and now.place.y <= far_shallows
     expect now.place.distance_to(was.place) < 0.2
+    expect (now.height - was.height).abs() < 0.1
     :casting(sinking) = before.phase else continue
     if sinking.net.stage == :sinking and after.phase is :casting(cast) | :hauling(cast, _) {
-      has_crossed = sinking.net.surrounds(was.place) != cast.net.surrounds(now.place)
-      if has_crossed and was.fish.length > cast.net.mesh.gap { expect now.height < cast.net.height }
+      net = cast.net
+      if was.fish.length <= net.mesh.gap { continue }
+      has_crossed = sinking.net.surrounds(was.place) != net.surrounds(now.place)
+      if has_crossed { expect now.height < net.height }
+      if net.surrounds(now.place) {
+        expect now.height <= net.roof_at(net.center.distance_to(now.place) / net.radius) + 1e-9
+      }
     }
   }
 }
