@@ -16,6 +16,16 @@ test "a supper that's caught earns its stars, which last through a reload" {
   expect tab.is_visible("Monday, caught in 1 throw") and tab.is_visible("Tuesday's supper")
 }
 
+test "a supper is saved as soon as it's in the net, so a reload during the haul loses nothing" {
+  set_time_limit(120s)
+  tab = open_game()
+  start_throw(tab, -22, 50, 64)
+  wait(3s)
+  expect tab.is_visible("On the bottom, with 14 fish in the net")
+  tab.reload()
+  expect tab.is_visible("Monday, caught in 1 throw")
+}
+
 test "a supper that takes all five throws earns one star, and nothing is saved until it's caught" {
   set_time_limit(120s)
   tab = open_game()
