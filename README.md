@@ -9,6 +9,11 @@ It's written in Stet, whose pages are experimental. It has been tried only in Ch
     stet prove
     stet release        # writes the site to site/dist
 
+## Open questions
+
+- **Should leaving an evening ask first?** A click on another day abandons the one that's under way at once, and so does a reload. The page could ask, or save the evening.
+- **Should an escape be told by the way that the fish really went?** Today it goes by size: a fish that the net covered and lost "slipped through the mesh" if it's too small for it, and otherwise "dived out". About a third of those small fish really leave under the weights, where a finer mesh wouldn't have held them. The game could record where each one crossed the ring.
+
 ## How to play
 
 - **Press and hold on the water,** just ahead of the fish. The place sets direction and strength, and holding winds up the spin. Let go when the ring turns gold. A quick click only aims. Escape, or letting go outside the picture, calls the throw off.
@@ -29,28 +34,32 @@ These are proved, in the rules' files in site/src.
 - A throw is taken exactly when the net is in hand, the order isn't filled, and fewer than five have been taken. It counts as one.
 - A haul is just the fish that left the water as the weights met the bottom, and it stays the same until it's put away. It's sorted into kinds, with each fish there once, longest first, and rightly called kept, short or spare.
 - The counts of escapes take in each fish that was inside the ring at the splash and wasn't caught, once, and no other.
-- Recording a result leaves the day's best as the fewer of that result and its earlier best, and changes no other day.
+- Recording a result leaves the day's best as the fewer of that result and its earlier best, and changes no other day. A saved number below one counts as no result.
+- If the fish start short of the far shallows, 15 m out, none ever swims beyond them.
+- A press of under a quarter of a second, by the times of its own events, isn't a throw. A longer one is, once its spin has begun to rise.
 
 The proofs stop at the page. No claim says what a view or a canvas draws, or what game.stet passes to the rules. The rule of the catch also takes each fish's place as it finds it, and shares some formulas with the code. So these are only tested.
 
-- The formulas for the throw's bearing and time in the air, how far it opens, how fast it sinks and closes, and the distance between two places.
-- How fish school, bolt and dive. That includes their staying in the water, never jumping from place to place, and crossing the ring only below the weights if they're too big for the mesh.
-- That an evening starts with its day's fish, and that each supper can be caught in one throw, at three frame rates.
+- The formulas for the throw's bearing and time in the air, how far it opens, how fast it sinks and closes, and the distance between two places. Also the number of throws and each mesh's limit, which the claims take from the code.
+- How fish school, bolt and dive. That includes their staying between the surface and the sand, and never jumping from place to place. One that's too big for the mesh stays under the net's roof, and crosses the ring only below the weights.
+- That the far shallows lie beyond the longest throw, and short of the shore that's drawn.
+- That an evening starts with its day's fish, short of the shallows, and that each supper can be caught in one throw, at three frame rates.
 - That the pointer, touch, keys and sliders set the throw that's made.
-- That a caught supper is saved with the throws that it took, even with two tabs playing, and the stars that this earns.
-- That the board, its sentence about the haul, the order and the lists show what the rules worked out.
+- That a caught supper is saved as soon as it's in the net, with the throws that it took, even with two tabs playing, and the stars that this earns.
+- That the board, its sentence about the haul, the order and the lists show what the rules worked out, and picture the right kinds of fish.
 - That the dotted ring, and the weights in the water, are drawn on the ring that catches fish. The rest of the drawing is checked at a few pixels, and otherwise by eye.
+- That each sound is asked for at its moment, and that muting stops the one that's playing and all that would follow.
 
-Nothing checks that the board's pictures show the right kind of fish, or that muting silences the page. The sounds run in the tests, but nobody has listened to them.
+No test hears what speaker.stet makes of those requests. Its output has been measured by hand in Chromium, with and without muting, but nobody has listened to it.
 
 ## Choices where the brief is silent
 
 - A haul is sorted for you. Released fish leave the cove, so they can't be caught again.
-- A fish that the net covered and lost is said to have slipped through if it's too small for the mesh, and otherwise to have dived out.
+- A fish that bolts as far as the shallows turns along them. To either side, and past the pier, it may leave the picture until it calms down.
 - Fish in the water are drawn larger than life. On the board they're to scale with the ordered length.
 
 ## The code
 
-In site/src, the rules have no vars or views: fish, order, ledger, space, aim, windup, net, swimming, plan, week, evening, haul and progress. game.stet has the game's state, picture/ draws on the canvases, and the other files are the parts of the page.
+In site/src, the rules have no vars or views: fish, order, ledger, space, aim, windup, net, swimming, plan, week, evening, haul and progress. game.stet has the game's state, picture/ draws on the canvases, speaker.stet makes the sounds, and the other files are the parts of the page.
 
 Of Stet's parts it uses the look, icons, dialog, shortcuts and extra/data_table. It leaves out tabs, since arrowing along the days would abandon an evening; toasts, since the caption on the picture stays for as long as it's true; and tooltips, since all that a tip could say about a fish is in the full list.
