@@ -1,9 +1,10 @@
 import ./aim { Aim, Percent }
 import ./evening { Evening }
 import ./helpers { play, tick }
-import ./net { Mesh }
+import ./net { Mesh, Net }
 import ./picture/camera
 import ./space { far_shallows }
+import ./swimming { Swimmer }
 
 // A search found these. Each is thrown nine seconds into the evening.
 table perfect_throw(day: Day) -> (Aim, Mesh) {
@@ -59,9 +60,17 @@ test "through a whole evening, no fish leaves the water, jumps, or passes throug
   mesh: Mesh,
 ) {
   set_time_limit(120s)
+  expect_fair_evening(day, quarry, spin, mesh)
+}
+
+test "a fish that bolts into the steep side of a half-open net slides down it" {
+  expect_fair_evening(:thursday, 201, 32, :wide)
+}
+
+fn expect_fair_evening(day: Day, quarry: Int, spin: Percent, mesh: Mesh) {
   var evening = Evening(day.plan())
   while evening.can_throw() {
-    target = evening.swimmers[Int(quarry) * (evening.throws + 1) % evening.swimmers.size]
+    target = evening.swimmers[quarry * (evening.throws + 1) % evening.swimmers.size]
     evening.throw(Aim { spin }.toward(target.place), mesh)
     while evening.phase is not :laid_out(_) {
       before = copy evening
@@ -73,22 +82,31 @@ test "through a whole evening, no fish leaves the water, jumps, or passes throug
   }
 }
 
+fn roof_over(swimmer: Swimmer, net: Net) -> F64 {
+  net.roof_at(net.center.distance_to(swimmer.place) / net.radius)
+}
+
+fn is_against_roof(swimmer: Swimmer, evening: Evening) -> Bool {
+  evening.phase is :casting(cast) | :hauling(cast, _)
+    and swimmer.height.is_near(roof_over(swimmer, cast.net), 1e-9)
+}
+
 fn expect_fair_swimming(before: Evening, after: Evening) {
   for was in before.in_the_water() {
     now = after.swimmers[was.fish.id]
     expect -after.depth < now.height < 0.0
     expect was.place.y <= far_shallows and now.place.y <= far_shallows
     expect now.place.distance_to(was.place) < 0.2
-    expect (now.height - was.height).abs() < 0.1
+
+    // The net's roof can press a fish down faster than it dives.
+    expect (now.height - was.height).abs() < if is_against_roof(now, after) { 0.2 } else { 0.01 }
     :casting(sinking) = before.phase else continue
     if sinking.net.stage == :sinking and after.phase is :casting(cast) | :hauling(cast, _) {
       net = cast.net
       if was.fish.length <= net.mesh.gap { continue }
       has_crossed = sinking.net.surrounds(was.place) != net.surrounds(now.place)
       if has_crossed { expect now.height < net.height }
-      if net.surrounds(now.place) {
-        expect now.height <= net.roof_at(net.center.distance_to(now.place) / net.radius) + 1e-9
-      }
+      if net.surrounds(now.place) { expect now.height <= roof_over(now, net) + 1e-9 }
     }
   }
 }
