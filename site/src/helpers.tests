@@ -6,6 +6,7 @@ import ./order { Line, Order }
 import ./plan { Plan, School }
 import ./space { Point }
 import ./swimming { Route }
+import ./week { Day }
 
 pub const tick = 1.0 / 60.0
 
@@ -21,6 +22,13 @@ pub fn resting(kind: Kind, count: Size, x: F64 = 0.0) -> School {
 
 pub fn cove(lines: List<Line>, schools: List<School>, depth: F64 = 1.5) -> Evening {
   Evening(Plan { dish: "", hint: "", order: Order(lines), depth, schools })
+}
+
+// A day's evening, once this many seconds have passed with the net in hand.
+pub fn evening_after(day: Day, seconds: Int, step: F64 = tick) -> Evening {
+  var evening = Evening(day.plan())
+  for _ in 0..(F64(seconds) / step).round().to_int_clamped() { evening.step(step) }
+  evening
 }
 
 // Throws, and waits until the haul is laid out.

@@ -1,6 +1,6 @@
 import ./aim { Aim, Percent }
 import ./evening { Evening }
-import ./helpers { play, tick }
+import ./helpers { evening_after, play, tick }
 import ./net { Mesh, Net }
 import ./picture/camera
 import ./space { far_shallows }
@@ -27,6 +27,26 @@ test "every supper can be caught in one throw of the net" {
   (aim, mesh) = perfect_throw(day)
   _ = play(edit evening, aim, mesh, step: step)
   expect evening.ledger.is_order_filled()
+}
+
+// These were recorded from the game, and not worked out. A player who has learned a throw relies on
+// it, so they should change only when the swimming or the net is meant to.
+test "the same throw at the same moment always catches the same fish" {
+  (day, mesh, caught) = each<(Day, Mesh, List<Int>)>(
+    (:monday, :fine, [0, 1, 3, 4, 5, 6, 7, 9, 12, 13]),
+    (
+      :tuesday,
+      :fine,
+      [0, 3, 4, 5, 6, 7, 8, 10, 12, 14, 15, 16, 17, 18, 19, 20, 21, 22, 24, 25, 26, 27],
+    ),
+    (:wednesday, :wide, [4, 7, 11, 13]),
+    (:thursday, :medium, [0, 1, 2, 3, 4, 5, 7, 10, 12, 13, 15, 18, 20, 23]),
+    (:friday, :medium, [0]),
+    (:saturday, :wide, [21, 28, 29, 31, 34, 36, 38, 39]),
+    (:sunday, :medium, [0, 3, 5, 10, 13, 14, 15, 16, 17, 18]),
+  )
+  var evening = evening_after(day, 9, step: 0.02)
+  expect play(edit evening, perfect_throw(day).0, mesh, step: 0.02).caught == caught
 }
 
 test "an evening starts with every fish of its schools, from each kind's longest to its shortest" {
