@@ -1,7 +1,8 @@
 import ./aim { Aim }
-import ./helpers { cove, good_throw, play, resting }
-import ./net { Net }
+import ./helpers { cove, evening_after, good_throw, play, resting }
+import ./net { Mesh, Net }
 import ./order { Line }
+import ./week { Day }
 
 const supper = Order([
   Line { kind: :mullet, count: 1, min_length: 30 },
@@ -65,4 +66,27 @@ test "the story counts the kept and the released, however large the haul" (wante
   ledger.land(caught)
   expect Haul.of(Cast { net: Net { aim: Aim {}, mesh: :fine }, caught }, ledger).story()
     == "You caught {kept + released}, kept {kept} and released {released}."
+}
+
+fn story_of(day: Day, seconds: Int, mesh: Mesh, aim: Aim) -> Text {
+  var evening = evening_after(day, seconds)
+  cast = play(edit evening, aim, mesh)
+  Haul.of(cast, evening.ledger).story()
+}
+
+test "a small fish that leaves below the weights is said to have dived" {
+  expect story_of(:tuesday, 0, :wide, Aim { direction: -20, strength: 50, spin: 64 })
+    == "The net came up empty. On the way down, 3 dived out under the weights."
+  expect story_of(:tuesday, 0, :medium, Aim { direction: 0, strength: 50, spin: 64 })
+    == "You caught 5, kept 0 and released 5. "
+      + "On the way down, 4 dived out under the weights and 2 slipped through the mesh."
+  expect story_of(:saturday, 9, :fine, Aim { direction: -3, strength: 39, spin: 68 })
+    == "You caught 21, kept 9 and released 12. "
+      + "On the way down, 17 dived out under the weights and 2 slipped through the mesh."
+}
+
+// Six of these are still inside the ring.
+test "a small fish slips through whether or not it has left when the weights meet the bottom" {
+  expect story_of(:tuesday, 9, :wide, Aim { direction: -9, strength: 26, spin: 74 })
+    == "The net came up empty. On the way down, 28 slipped through the mesh."
 }
