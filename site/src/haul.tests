@@ -1,4 +1,5 @@
-import ./aim { Aim }
+import ./aim { Aim, Percent }
+import ./evening { Evening }
 import ./helpers { cove, evening_after, good_throw, play, resting }
 import ./net { Mesh, Net }
 import ./order { Line }
@@ -89,4 +90,69 @@ test "a small fish that leaves below the weights is said to have dived" {
 test "a small fish slips through whether or not it has left when the weights meet the bottom" {
   expect story_of(:tuesday, 9, :wide, Aim { direction: -9, strength: 26, spin: 74 })
     == "The net came up empty. On the way down, 28 slipped through the mesh."
+}
+
+// Throws, and keeps the evening as it was after each step, until the weights meet the bottom.
+fn filmed(edit evening: Evening, aim: Aim, mesh: Mesh) -> List<Evening> {
+  evening.throw(aim, mesh)
+  var film = List<Evening>()
+  loop {
+    film.push(evening)
+    if evening.phase is :hauling(_, _) { return film }
+    evening.step(0.02)
+  }
+}
+
+fn cast_in(frame: Evening) -> Cast {
+  match frame.phase {
+    :casting(cast) | :hauling(cast, _) => cast
+    else => panic("the net is out in every frame")
+  }
+}
+
+// A plain model of the escapes, which looks back through the film for each fish's last exit. It
+// gives how many dived out, and how many slipped through.
+fn escapes_in(film: [Evening]) -> (Int, Int) {
+  nets = film.map(frame => cast_in(frame).net)
+  splash = nets.find_where(net => net.stage != :flying) else panic("the net comes down")
+  last = film.size - 1
+  var dived = 0, slipped = 0
+  for fish in film[0].ledger.listed_as(:swimming) {
+    track = film.map(frame => frame.swimmers[fish.id])
+    is_caught = film[last].ledger.entries[fish.id].status != :swimming
+    if is_caught or not nets[splash].surrounds(track[splash - 1].place) { continue }
+
+    var last_inside = last
+    while last_inside >= splash and not nets[last_inside].surrounds(track[last_inside].place) {
+      last_inside -= 1
+    }
+
+    if last_inside < last and track[last_inside + 1].height < nets[last_inside + 1].height {
+      dived += 1
+    } else {
+      expect fish.length <= nets[last].mesh.gap
+      slipped += 1
+    }
+  }
+
+  (dived, slipped)
+}
+
+// Each throw is aimed at a fish, so that the net has some to lose.
+test "through a whole evening, each escape is told by the way that the fish went" (
+  day: Day,
+  quarry: u8,
+  spin: Percent,
+  mesh: Mesh,
+) {
+  set_time_limit(120s)
+  var evening = Evening(day.plan())
+  while evening.can_throw() {
+    target = evening.swimmers[Int(quarry) * (evening.throws + 1) % evening.swimmers.size]
+    film = filmed(edit evening, Aim { spin }.toward(target.place), mesh)
+    haul = Haul.of(cast_in(evening), evening.ledger)
+    expect (haul.dived_under, haul.slipped_through) == escapes_in(film)
+    while evening.phase is not :laid_out(_) { evening.step(0.02) }
+    evening.gather_net()
+  }
 }
