@@ -12,7 +12,6 @@ It's written in Stet, whose pages are experimental. It has been tried only in Ch
 ## Open questions
 
 - **Should leaving an evening ask first?** A click on another day abandons the one that's under way at once, and so does a reload. The page could ask, or save the evening.
-- **Should an escape be told by the way that the fish really went?** Today it goes by size: a fish that the net covered and lost "slipped through the mesh" if it's too small for it, and otherwise "dived out". About a third of those small fish really leave under the weights, where a finer mesh wouldn't have held them. The game could record where each one crossed the ring.
 
 ## How to play
 
@@ -34,6 +33,7 @@ These are proved, in the rules' files in site/src.
 - A throw is taken exactly when the net is in hand, the order isn't filled, and fewer than five have been taken. It counts as one.
 - A haul is just the fish that left the water as the weights met the bottom, and it stays the same until it's put away. It's sorted into kinds, with each fish there once, longest first, and rightly called kept, short or spare.
 - The counts of escapes take in each fish that was inside the ring at the splash and wasn't caught, once, and no other.
+- **An escape is told by the way that the fish went.** One that ends outside the ring "dived out under the weights" if it was below them when it last left, whatever its size. Any other that fits the mesh "slipped through the mesh", even if it's still inside the ring. One that's too big for the mesh is never counted as slipping through. That it really can't is only tested.
 - Recording a result leaves the day's best as the fewer of that result and its earlier best, and changes no other day. A saved number below one counts as no result.
 - If the fish start short of the far shallows, 15 m out, none ever swims beyond them.
 - A press of under a quarter of a second, by the times of its own events, isn't a throw. A longer one is, once its spin has begun to rise.
@@ -42,6 +42,7 @@ The proofs stop at the page. No claim says what a view or a canvas draws, or wha
 
 - The formulas for the throw's bearing and time in the air, how far it opens, how fast it sinks and closes, and the distance between two places. Also the number of throws and each mesh's limit, which the claims take from the code.
 - How fish school, bolt and dive. That includes their staying between the surface and the sand, and never jumping from place to place. One that's too big for the mesh stays under the net's roof, and crosses the ring only below the weights.
+- That seven recorded throws still catch the very same fish.
 - That the far shallows lie beyond the longest throw, and short of the shore that's drawn.
 - That an evening starts with its day's fish, short of the shallows, and that each supper can be caught in one throw, at three frame rates.
 - That the pointer, touch, keys and sliders set the throw that's made.

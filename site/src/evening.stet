@@ -10,7 +10,8 @@ pub const throws_allowed = 5
 pub const hauling_seconds = 1.8
 
 // `covered` has the ids of the fish that the net landed over, and `caught` of those that it held.
-pub data Cast { net: Net, covered: List<Int> = [], caught: List<Int> = [] }
+// `dived` has those of the covered that are outside the ring, and last left it below the weights.
+pub data Cast { net: Net, covered: List<Int> = [], dived: List<Int> = [], caught: List<Int> = [] }
 
 pub type Phase = aiming | casting(Cast) | hauling(Cast, seconds: F64) | laid_out(Cast)
 
@@ -174,6 +175,21 @@ pub fn Evening.step(edit self, elapsed: F64) {
     }
   }
 
+  // A covered fish that's inside the ring hasn't dived out, whatever it did before. One that has
+  // just left has dived if it's below the weights, and one that stays outside is told as it was.
+  claim if old @phase is :casting(thrown) and @phase is :casting(cast) | :hauling(cast, _) {
+    every id in cast.covered {
+      cast.dived.has(id)
+        == if cast.net.center.distance_to(@swimmers[id].place) < cast.net.radius {
+          false
+        } else if thrown.net.stage == :flying or is_under(old self, thrown.net, id) {
+          @swimmers[id].height < cast.net.height
+        } else {
+          thrown.dived.has(id)
+        }
+    }
+  }
+
   // The haul reaches the board as it left the bottom, and only the player puts it away.
   claim match old @phase {
     :casting(_) => true
@@ -206,13 +222,20 @@ fn Evening.follow_net(edit self, cast: Cast, elapsed: F64) {
   inside = @swimming_inside(if cast.net.stage == :flying { net } else { cast.net })
   covered = if cast.net.stage == :flying { inside } else { cast.covered }
   @move_fish(elapsed, net, inside)
+  dived = covered.filter(id => has_dived(@swimmers[id], net, inside.has(id), cast.dived.has(id)))
   if net.stage == :on_bottom {
     caught = @held_by(net)
     @ledger.land(caught)
-    @phase = :hauling(Cast { net, covered, caught }, 0.0)
+    @phase = :hauling(Cast { net, covered, dived, caught }, 0.0)
   } else {
-    @phase = :casting(Cast { net, covered })
+    @phase = :casting(Cast { net, covered, dived })
   }
+}
+
+// Only the last time that a fish left the ring counts.
+fn has_dived(swimmer: Swimmer, net: Net, was_inside: Bool, had_dived: Bool) -> Bool {
+  if net.surrounds(swimmer.place) { return false }
+  if was_inside { swimmer.height < net.height } else { had_dived }
 }
 
 fn Evening.move_fish(edit self, elapsed: F64, net: Net?, inside: [Int] = []) {

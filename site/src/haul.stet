@@ -9,16 +9,19 @@ pub data Haul { entries: List<Entry>, dived_under: Int, slipped_through: Int }
 pub fn Haul.of(cast: Cast, ledger: Ledger) -> Haul {
   claim result.entries == cast.caught.map(id => ledger.entries[id])
 
-  // Each fish that was covered and not caught is counted as one escape, by whether it fits the
-  // mesh.
-  spec gap = cast.net.mesh.gap
-  claim result.dived_under
-    == cast.covered.count(id => not cast.caught.has(id) and ledger.entries[id].fish.length > gap)
-  claim result.slipped_through
-    == cast.covered.count(id => not cast.caught.has(id) and ledger.entries[id].fish.length <= gap)
+  // Each fish that was covered and not caught is counted as one escape. Those that slipped through
+  // are the ones that fit the mesh and didn't dive out, so none of them is too big for it.
+  spec lost = cast.covered.filter(id => not cast.caught.has(id))
+  claim result.dived_under + result.slipped_through == lost.size
+  claim result.slipped_through == lost.count(
+    id => ledger.entries[id].fish.length <= cast.net.mesh.gap and not cast.dived.has(id)
+  )
 
   escaped = cast.covered.filter(id => not cast.caught.has(id))
-  dived_under = escaped.count(id => cast.net.mesh.holds(ledger.entries[id].fish))
+
+  // A fish that the mesh holds has no way out but under the weights.
+  dived_under =
+    escaped.count(id => cast.net.mesh.holds(ledger.entries[id].fish) or cast.dived.has(id))
   Haul {
     entries: cast.caught.map(id => ledger.entries[id]),
     dived_under,

@@ -19,6 +19,7 @@ fn mixed_haul() -> Haul {
   cast = Cast {
     net: Net { aim: Aim {}, mesh: :medium },
     covered: [0, 1, 2, 3, 4, 5, 6],
+    dived: [6],
     caught: [0, 1, 2, 3],
   }
 
@@ -54,7 +55,7 @@ test "every bass that gets out underneath is counted, and so is every sardine th
 test "a fish that swims in under the weights is caught, and hides no escape" {
   var ledger = Ledger(supper, [(:mullet, 35), (:mullet, 40)])
   ledger.land([1])
-  cast = Cast { net: Net { aim: Aim {}, mesh: :medium }, covered: [0], caught: [1] }
+  cast = Cast { net: Net { aim: Aim {}, mesh: :medium }, covered: [0], dived: [0], caught: [1] }
   expect Haul.of(cast, ledger).story()
     == "You caught 1, kept 1 and released 0. On the way down, 1 dived out under the weights."
 }
