@@ -1,5 +1,8 @@
 import test_tabs { BrowserTab, css, role, wait }
-import ./playing { catch_wednesday_bream, catch_wednesday_flounder, open_game, start_throw, throw }
+import ./playing {
+  catch_wednesday_bream, catch_wednesday_flounder, is_within, open_game, screen_of, start_throw,
+  throw,
+}
 
 with test_tabs
 
@@ -83,4 +86,39 @@ test "five empty throws end the evening, and it can be started again" {
   expect not tab.is_visible(role(:button, "Throw"))
   tab.click("Start again")
   expect tab.is_enabled("Throw") and tab.is_visible("0 of 7 suppers caught")
+}
+
+fn catch_saturday(tab: BrowserTab) {
+  tab.click("Saturday")
+  tab.click("Fine")
+  wait(9s)
+  throw(tab, -3, 39, 68)
+}
+
+test "an upright phone hides none of Saturday's haul off to the side" {
+  set_time_limit(120s)
+  tab = open_game(width: 390)
+  catch_saturday(tab)
+  expect tab.is_visible(
+    "You caught 21, kept 9 and released 12. "
+      + "On the way down, 17 dived out under the weights and 2 slipped through the mesh."
+  )
+  board = tab.bounding_box(css(".board"))
+  for (kind, count) in [("Sardine", 13), ("Bream", 5), ("Mullet", 3)] {
+    fish = tab.bounding_boxes(css(".rank[aria-label={kind}] li"))
+    expect fish.count(box => box.x >= board.x and box.x + box.width <= board.x + board.width)
+      == count
+  }
+}
+
+test "on a phone held sideways, Monday's board opens with its words, fish and buttons whole" {
+  set_time_limit(120s)
+  tab = open_game(width: 844, height: 390)
+  throw(tab, -22, 50, 64)
+  dialog = tab.bounding_box(css("dialog"))
+  expect is_within(dialog, screen_of(844, 390))
+  parts = tab.bounding_boxes(css("dialog :is(h2, .award, footer button)"))
+  expect parts.count(box => is_within(box, dialog)) == 5
+  board = tab.bounding_box(css(".board"))
+  expect tab.bounding_boxes(css(".rank li")).count(box => is_within(box, board)) == 14
 }

@@ -1,5 +1,5 @@
 // Helpers for the page's tests.
-import test_tabs { BrowserTab, TestColor, css, open_blank_tab, wait }
+import test_tabs { BoundingBox, BrowserTab, TestColor, css, open_blank_tab, wait }
 
 pub fn open_game(width: Int = 1280, height: Int = 800) -> BrowserTab {
   tab = open_blank_tab()
@@ -21,6 +21,18 @@ pub fn on_cove(tab: BrowserTab, x: F64, y: F64) -> (F64, F64) {
 pub fn color_of(tab: BrowserTab, x: F64, y: F64) -> TestColor {
   box = tab.bounding_box(css(".cove"))
   tab.color_at(css(".cove"), x / 1680.0 * box.width, y / 780.0 * box.height)
+}
+
+// Layout rounds to parts of a pixel, so half of one may stick out.
+pub fn is_within(inner: BoundingBox, outer: BoundingBox) -> Bool {
+  inner.x >= outer.x - 0.5
+    and inner.y >= outer.y - 0.5
+    and inner.x + inner.width <= outer.x + outer.width + 0.5
+    and inner.y + inner.height <= outer.y + outer.height + 0.5
+}
+
+pub fn screen_of(width: Int, height: Int) -> BoundingBox {
+  BoundingBox { x: 0.0, y: 0.0, width: F64(width), height: F64(height) }
 }
 
 pub fn readings(tab: BrowserTab) -> List<Text> { tab.texts(css(".setting b")) }
