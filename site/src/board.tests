@@ -1,4 +1,6 @@
 import test_tabs { BrowserTab, css, role, wait }
+import ./net { Mesh }
+import ./week { Day }
 import ./playing {
   catch_wednesday_bream, catch_wednesday_flounder, is_within, open_game, screen_of, start_throw,
   throw,
@@ -88,17 +90,25 @@ test "five empty throws end the evening, and it can be started again" {
   expect tab.is_enabled("Throw") and tab.is_visible("0 of 7 suppers caught")
 }
 
-fn catch_saturday(tab: BrowserTab) {
-  tab.click("Saturday")
-  tab.click("Fine")
+// Each of these is thrown nine seconds into the evening.
+table Sample      | day: Day  | mesh: Mesh | aim: (Int, Int, Int) {
+  three_kinds     | :saturday | :fine      | (-3, 39, 68)
+  longest_fish    | :friday   | :wide      | (-7, 50, 64)
+  most_of_a_kind  | :tuesday  | :fine      | (-9, 26, 74)
+  nothing_ordered | :friday   | :fine      | (-32, 37, 68)
+}
+
+fn land(tab: BrowserTab, sample: Sample) {
+  tab.click(sample.day.label)
+  tab.click(sample.mesh.label)
   wait(9s)
-  throw(tab, -3, 39, 68)
+  throw(tab, sample.aim.0, sample.aim.1, sample.aim.2)
 }
 
 test "an upright phone hides none of Saturday's haul off to the side" {
   set_time_limit(120s)
   tab = open_game(width: 390)
-  catch_saturday(tab)
+  land(tab, :three_kinds)
   expect tab.is_visible(
     "You caught 21, kept 9 and released 12. "
       + "On the way down, 17 dived out under the weights and 2 slipped through the mesh."
@@ -121,4 +131,55 @@ test "on a phone held sideways, Monday's board opens with its words, fish and bu
   expect parts.count(box => is_within(box, dialog)) == 5
   board = tab.bounding_box(css(".board"))
   expect tab.bounding_boxes(css(".rank li")).count(box => is_within(box, board)) == 14
+}
+
+fn expect_whole_on_opening(tab: BrowserTab, width: Int, height: Int) {
+  dialog = tab.bounding_box(css("dialog"))
+  expect is_within(dialog, screen_of(width, height))
+  for part in tab.bounding_boxes(css("dialog :is(h2, .award, .story, .board, footer button)")) {
+    expect is_within(part, dialog)
+  }
+
+  fish = tab.bounding_boxes(css(".rank li"))
+  first_row = fish.min_by(box => box.y + box.height) else panic("each sample has fish")
+  for box in fish {
+    if box.y < first_row.y + first_row.height {
+      expect is_within(box, tab.bounding_box(css(".board")))
+    }
+  }
+}
+
+// Scrolls down the board for as long as it says that there's more, and then back up.
+fn expect_every_fish_seen(tab: BrowserTab) {
+  var seen = Set<Int>()
+  for _ in 0..50 {
+    board = tab.bounding_box(css(".board"))
+    for i, box in tab.bounding_boxes(css(".rank li")) {
+      if is_within(box, board) { seen.add(i) }
+    }
+
+    is_cut_off =
+      tab.bounding_boxes(css(".rank")).any(box => box.y + box.height > board.y + board.height + 1.0)
+    expect tab.is_visible("More below") == is_cut_off
+    if not is_cut_off { break }
+    tab.scroll_by(css(".board"), 0.0, 50.0)
+    wait(250ms)
+  }
+
+  expect seen.size == tab.count(css(".rank li")) and not tab.is_visible("More below")
+  tab.scroll_by(css(".board"), 0.0, -5000.0)
+}
+
+test "on any screen, the board opens whole, and says that there's more until every fish has been seen" {
+  set_time_limit(120s)
+  tab = open_game()
+  land(tab, each(Sample.all))
+  for (width, height) in [
+    (1280, 800), (1024, 560), (844, 390), (667, 375), (390, 800), (360, 640),
+  ] {
+    tab.resize(width, height)
+    wait(250ms)
+    expect_whole_on_opening(tab, width, height)
+    expect_every_fish_seen(tab)
+  }
 }
