@@ -1,4 +1,6 @@
 // The measuring board, where each haul is laid out by kind and length against the order.
+import browser
+import icons { Icon }
 import widgets/dialog
 import ./fish { Kind }
 import ./game
@@ -6,8 +8,6 @@ import ./haul { Haul, verdict_on }
 import ./ledger { Entry }
 import ./portrait { Portrait }
 import ./progress { stars_for }
-
-const pixels_per_cm = 4
 
 fn headline() -> Text {
   if game.ledger.is_order_filled() {
@@ -25,16 +25,39 @@ fn headline() -> Text {
 
 pub view Board(haul: Haul) {
   <dialog.AlertDialog class="haul" aria-label="The haul" on.close={game.gather_net()}>
-    if game.ledger.is_order_filled() { <p class="award">{stars_for(game.throws)}</p> }
-    <h2>{headline()}</h2>
-    <p class="story">{haul.story()}</p>
-    <div class="board">
-      for kind in haul.kinds(game.ledger.order) {
-        <Rank kind={kind} entries={haul.longest_first(kind)}/>
-      }
+    <div>
+      if game.ledger.is_order_filled() { <p class="award">{stars_for(game.throws)}</p> }
+      <h2>{headline()}</h2>
+      <p class="story">{haul.story()}</p>
     </div>
+    <Ranks haul={haul}/>
     <NextSteps/>
   </dialog.AlertDialog>
+}
+
+fn runs_on_below(board: Element) -> Bool {
+  edge = board.get_bounding_client_rect().bottom
+  board.query_selector_all("section")
+    .any(rank => rank.get_bounding_client_rect().bottom > edge + 1.0)
+}
+
+// A phone shows no scroll bar, so a long haul says that it goes on.
+view Ranks(haul: Haul) {
+  var has_more = false
+
+  fn watch(board: Element) {
+    ResizeObserver(_ => @has_more = runs_on_below(board)).observe(board)
+    board.on_scroll(_ => @has_more = runs_on_below(board))
+  }
+
+  <div class="board" on.mount={watch(element)}>
+    for kind in haul.kinds(game.ledger.order) {
+      <Rank kind={kind} entries={haul.longest_first(kind)}/>
+    }
+  </div>
+  if @has_more {
+    <p class="more">"More below" <Icon name={icons.chevron_down}/></p>
+  }
 }
 
 view NextSteps() {
@@ -57,7 +80,8 @@ view NextSteps() {
   </footer>
 }
 
-// The fish of one kind stand on their tails, behind a line at the length that was ordered.
+// The fish of one kind stand on their tails, behind a line at the length that was ordered. Only the
+// browser knows where their rows break, so each fish draws that line across its own row.
 view Rank(kind: Kind, entries: List<Entry>) {
   ordered = game.ledger.order.line_for(kind)
 
@@ -72,20 +96,19 @@ view Rank(kind: Kind, entries: List<Entry>) {
         }
       </p>
     </header>
-    <div class="measure" style.min-height="{(ordered?.min_length else 0) * pixels_per_cm + 64}px">
+    <div class="measure" style.--ordered={ordered?.min_length else 0}>
       if ordered is some(line) {
-        <div class="mark" style.height="{line.min_length * pixels_per_cm}px">
-          "{line.min_length} cm"
-        </div>
+        <div class="mark"><div class="line"></div>"{line.min_length} cm"</div>
       }
       if entries.is_empty() { <p class="none">"None this time"</p> }
       <ol>
         for entry in entries key entry.fish.id {
           verdict = verdict_on(entry, game.ledger.order)
           <li class.kept={verdict == :kept}>
-            <div class="fish" style.height="{entry.fish.length * pixels_per_cm}px">
+            <div class="fish" style.--length={entry.fish.length}>
               <Portrait kind={kind} is_upright={true}/>
             </div>
+            if ordered is not none { <div class="line"></div> }
             <p><b>"{entry.fish.length}"</b> " {verdict.name}"</p>
           </li>
         }

@@ -90,18 +90,17 @@ test "five empty throws end the evening, and it can be started again" {
   expect tab.is_enabled("Throw") and tab.is_visible("0 of 7 suppers caught")
 }
 
-// Each of these is thrown nine seconds into the evening.
-table Sample      | day: Day  | mesh: Mesh | aim: (Int, Int, Int) {
-  three_kinds     | :saturday | :fine      | (-3, 39, 68)
-  longest_fish    | :friday   | :wide      | (-7, 50, 64)
-  most_of_a_kind  | :tuesday  | :fine      | (-9, 26, 74)
-  nothing_ordered | :friday   | :fine      | (-32, 37, 68)
+table Sample      | day: Day  | delay: Duration | mesh: Mesh | aim: (Int, Int, Int) {
+  three_kinds     | :saturday | 9s              | :fine      | (-3, 39, 68)
+  longest_fish    | :friday   | 0s              | :wide      | (25, 90, 52)
+  most_of_a_kind  | :tuesday  | 0s              | :fine      | (20, 60, 60)
+  nothing_ordered | :sunday   | 0s              | :fine      | (-10, 40, 67)
 }
 
 fn land(tab: BrowserTab, sample: Sample) {
   tab.click(sample.day.label)
   tab.click(sample.mesh.label)
-  wait(9s)
+  wait(sample.delay)
   throw(tab, sample.aim.0, sample.aim.1, sample.aim.2)
 }
 
@@ -140,11 +139,26 @@ fn expect_whole_on_opening(tab: BrowserTab, width: Int, height: Int) {
     expect is_within(part, dialog)
   }
 
-  fish = tab.bounding_boxes(css(".rank li"))
+  (board, fish) = (tab.bounding_box(css(".board")), tab.bounding_boxes(css(".rank li")))
   first_row = fish.min_by(box => box.y + box.height) else panic("each sample has fish")
   for box in fish {
-    if box.y < first_row.y + first_row.height {
-      expect is_within(box, tab.bounding_box(css(".board")))
+    if box.y < first_row.y + first_row.height { expect is_within(box, board) }
+  }
+}
+
+// Whichever row a fish is in, it stands on the same floor as a line of the ordered length.
+fn expect_to_scale(tab: BrowserTab) {
+  for kind in tab.texts(css(".rank:has(.mark):has(li) h3")) {
+    within = ".rank[aria-label={kind}]"
+    ordered = tab.texts(css("{within} .mark"))[0].strip_suffix(" cm")?.to_float()
+      else panic("it's a length")
+    lines = tab.bounding_boxes(css("{within} li .line"))
+    lengths = tab.texts(css("{within} li b")).filter_map(text => text.to_float())
+    for i, fish in tab.bounding_boxes(css("{within} .fish")) {
+      line = lines[i]
+      expect line.x <= fish.x and fish.x + fish.width <= line.x + line.width
+      expect (line.y + line.height).is_near(fish.y + fish.height, 0.1)
+      expect line.height.is_near(fish.height * ordered / lengths[i], 0.1)
     }
   }
 }
@@ -172,7 +186,7 @@ fn expect_every_fish_seen(tab: BrowserTab) {
 
 test "on any screen, the board opens whole, and says that there's more until every fish has been seen" {
   set_time_limit(120s)
-  tab = open_game()
+  tab = open_game(width: 390)
   land(tab, each(Sample.all))
   for (width, height) in [
     (1280, 800), (1024, 560), (844, 390), (667, 375), (390, 800), (360, 640),
@@ -180,6 +194,7 @@ test "on any screen, the board opens whole, and says that there's more until eve
     tab.resize(width, height)
     wait(250ms)
     expect_whole_on_opening(tab, width, height)
+    expect_to_scale(tab)
     expect_every_fish_seen(tab)
   }
 }
