@@ -1,5 +1,5 @@
 import test_tabs { BrowserTab, css, wait }
-import ./playing { color_of, open_game, throw }
+import ./playing { color_of, is_within, open_game, screen_of, throw }
 
 with test_tabs
 
@@ -18,6 +18,15 @@ test "the page and its list of fish fit a phone" {
   (list, status) = (tab.bounding_box(css("dialog")), tab.bounding_box("Status"))
   expect status.x + status.width <= list.x + list.width
   expect not tab.overflows_horizontally(css("tbody tr:nth-child(3) > :nth-child(4)"))
+}
+
+test "a phone shows the cove and Saturday's order together, whichever way it's held" {
+  (width, height) = each((844, 390), (390, 800))
+  tab = open_game()
+  tab.click("Saturday")
+  tab.resize(width, height)
+  parts = tab.bounding_boxes(css(".cove, .throws, .segmented button, .supper li"))
+  expect parts.count(box => is_within(box, screen_of(width, height))) == 8
 }
 
 test "clicking about at random breaks nothing" {
