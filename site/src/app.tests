@@ -1,5 +1,6 @@
 import test_tabs { BrowserTab, css, wait }
 import ./playing { color_of, is_within, open_game, screen_of, throw }
+import ./week { Day }
 
 with test_tabs
 
@@ -27,6 +28,37 @@ test "a phone shows the cove and Saturday's order together, whichever way it's h
   tab.resize(width, height)
   parts = tab.bounding_boxes(css(".cove, .throws, .segmented button, .supper li"))
   expect parts.count(box => is_within(box, screen_of(width, height))) == 8
+}
+
+// The days are below the first screen, so choosing one scrolls away from it.
+test "on every day, a phone shows all that a throw needs at once, with nothing on top of it" {
+  set_time_limit(120s)
+  (width, height) = each((844, 390), (667, 375), (390, 800), (360, 640))
+  tab = open_game(width: width, height: height)
+  for day in Day.all.reversed() {
+    tab.click(day.label)
+    parts = tab.bounding_boxes(css(".cove, .segmented button, .controls .primary, .supper li"))
+    expect parts.size == 5 + day.plan().order.lines.size
+    for i, part in parts {
+      expect is_within(part, screen_of(width, height))
+      expect not parts[..i].any(other => other.overlaps(part))
+    }
+
+    cove = tab.bounding_box(css(".cove"))
+    expect cove.width * cove.height > F64(width * height) / 4.0
+    expect is_within(tab.bounding_box(css(".throws", text: "5 throws left")), cove)
+    words = tab.bounding_boxes(css(".supper li :is(b, small, strong)"))
+    expect words.count(box => is_within(box, tab.bounding_box(css("aside"))))
+      == 3 * day.plan().order.lines.size
+    expect not tab.overflows_horizontally(css("html, aside, .setting p, .supper li"))
+  }
+}
+
+test "a large screen has the cove above the controls, and the order beside them" {
+  tab = open_game()
+  places = tab.bounding_boxes(css(".stage, .controls, aside"))
+    .map(box => (box.x.round(), box.width.round(), (box.y + box.height).round()))
+  expect places == [(0.0, 952.0, 716.0), (0.0, 952.0, 800.0), (952.0, 328.0, 800.0)]
 }
 
 test "clicking about at random breaks nothing" {
