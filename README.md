@@ -49,6 +49,7 @@ The proofs stop at the page. No claim says what a view or a canvas draws, or wha
 - That a caught supper is saved as soon as it's in the net, with the throws that it took, even with two tabs playing, and the stars that this earns.
 - That the board, its sentence about the haul, the order and the lists show what the rules worked out, and picture the right kinds of fish.
 - That the board opens with its headline, its first row of fish and its buttons whole, hides no fish off to the side, and says "More below" for as long as there is. That's tried with four hauls, on six screens from 360 by 640 up.
+- That on every day a phone shows the cove, the throws left, the meshes and each line of the order together. That's tried at 844 by 390, 667 by 375, 390 by 800 and 360 by 640.
 - That the dotted ring, and the weights in the water, are drawn on the ring that catches fish. The rest of the drawing is checked at a few pixels, and otherwise by eye.
 - That each sound is asked for at its moment, and that muting stops the one that's playing and all that would follow.
 
@@ -58,6 +59,7 @@ No test hears what speaker.stet makes of those requests. Its output has been mea
 
 - A haul is sorted for you. Released fish leave the cove, so they can't be caught again.
 - A fish that bolts as far as the shallows turns along them. To either side, and past the pier, it may leave the picture until it calms down.
+- Changing the day scrolls back to the top, where the cove and the new order are.
 - Fish in the water are drawn larger than life. On the board they're to scale with the ordered length, whose line runs through every row. The scale is smaller on a small screen, where a kind that wasn't caught also goes last, so that the board opens on fish.
 
 ## The code

@@ -86,3 +86,27 @@ aside { grid-area: aside; display: grid; gap: 1.1rem; align-content: start; padd
   .stage { height: min(88vw, 80dvh) }
   aside { padding-top: 1.1rem }
 }
+
+/* On an upright phone, the cove leaves room under it for the controls and three lines of an order. */
+@media (max-width: 620px) {
+  .masthead { padding-block: 0.2rem }
+  .stage { height: clamp(11rem, 100svh - 27.5rem, 88vw) }
+  aside { padding-top: 0.6rem }
+}
+
+/* On one that's held sideways, the order is beside the cove, and the controls are under both. */
+@media (min-width: 640px) and (max-height: 500px) {
+  main {
+    grid-template:
+      "stage masthead" auto
+      "stage aside" minmax(0, 1fr)
+      "controls controls" auto
+      / minmax(0, 1fr) 18rem;
+    height: 100dvh;
+  }
+
+  .masthead { padding: 0.1rem 0.2rem 0.1rem 0.6rem }
+  h1 { font-size: 1.1rem }
+  .stage { height: auto }
+  aside { padding: 0 0.6rem 0.6rem }
+}

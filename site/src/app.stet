@@ -14,6 +14,14 @@ import ./supper { Supper }
 with Speaker = BrowserSpeaker {}
 
 view Page() {
+  // On a phone the days are a long way down, out of sight of the cove or of the order.
+  task show_new_day {
+    restart on game.day
+
+    Window.scroll("html", 0, 0)
+    Window.scroll("notes", 0, 0)
+  }
+
   <main class="dark" on.keydown={keys.press(event)}>
     <header class="masthead">
       <h1>"One Throw of the Net"</h1>
@@ -22,7 +30,7 @@ view Page() {
     </header>
     <Stage/>
     <Controls/>
-    <aside>
+    <aside id="notes">
       <Supper/>
       <Census/>
       <Calendar/>

@@ -23,3 +23,9 @@
 }
 
 .primary { height: 3rem; font-size: 1.05rem; font-weight: 700 }
+
+@media (min-width: 640px) and (max-height: 500px) {
+  .controls { grid-template-columns: 1fr 1fr 1fr minmax(9.5rem, 1.2fr) 6rem; gap: 1.5vw; padding: 0.25rem 0.6rem 0.5rem }
+  .setting p { font-size: clamp(0.68rem, 1.6vw, 0.82rem) }
+  .primary { grid-column: auto; padding-inline: 0; font-size: 0.95rem }
+}

@@ -25,3 +25,10 @@ small { display: block; color: #6b5a44 }
 .filled strong { color: #26703f }
 .filled strong::before { content: "✓ " }
 .hint { margin: 0.4rem 0 0; color: #5c4b38; font: italic 0.95rem/1.3 var(--font-heading) }
+
+@media (max-width: 620px), (max-height: 500px) {
+  .supper { padding: 0.4rem 0.75rem 0.6rem }
+  h2 { margin: 0 0 0.2rem; font-size: 1.1rem }
+  li { padding: 0.15rem 0 }
+  li :global(canvas) { height: 2rem }
+}
