@@ -1,4 +1,4 @@
-import test_tabs
+import test_tabs { BrowserTab, wait }
 import ./playing { open_game, readings }
 
 with test_tabs
@@ -42,4 +42,28 @@ test "the keys do nothing behind the instructions" {
   tab.press("t")
   tab.click("Close")
   expect tab.is_visible("5 throws left")
+}
+
+fn aim_at_nothing(tab: BrowserTab) {
+  tab.type("Direction", "45")
+  tab.type("Strength", "0")
+}
+
+fn hold_enter(tab: BrowserTab) {
+  tab.key_down("enter")
+  for _ in 0..3 { tab.key_repeat("enter") }
+  tab.key_up("enter")
+}
+
+test "Enter puts the haul away and is back on Throw, which only a fresh press works" {
+  set_time_limit(120s)
+  tab = open_game()
+  aim_at_nothing(tab)
+  tab.press_in("Throw", "enter")
+  wait(6s)
+  expect tab.is_focused("Back to the pier")
+  hold_enter(tab)
+  expect tab.is_focused("Throw") and tab.is_visible("4 throws left")
+  tab.press("enter")
+  expect tab.is_visible("3 throws left")
 }
