@@ -67,3 +67,76 @@ test "Enter puts the haul away and is back on Throw, which only a fresh press wo
   tab.press("enter")
   expect tab.is_visible("3 throws left")
 }
+
+type WayOut = held_enter | escape | space | pointer
+
+fn put_away(tab: BrowserTab, way: WayOut) {
+  match way {
+    :held_enter => hold_enter(tab)
+    :escape => tab.press("escape")
+    :space => tab.press("space")
+    :pointer => tab.click("Back to the pier")
+  }
+}
+
+test "the focus comes back to the button all evening, however a haul is put away" {
+  set_time_limit(120s)
+  tab = open_game(width: 390)
+  aim_at_nothing(tab)
+  tab.focus("Throw")
+  for done, way in WayOut.all {
+    tab.press("enter")
+
+    // It comes back even if the next throw was being set up meanwhile.
+    if way == :escape { tab.press_in("Spin", "left") }
+    wait(5s)
+    put_away(tab, way)
+    left = (4 - done).with_noun("throw", "throws")
+    expect tab.is_focused("Throw") and tab.is_visible("{left} left")
+  }
+
+  tab.press("space")
+  wait(5s)
+  hold_enter(tab)
+  expect tab.is_focused("Start again") and tab.is_visible("It's too dark to throw again.")
+  tab.press("enter")
+  expect tab.is_focused("Throw") and tab.is_visible("5 throws left")
+}
+
+fn aim_at_mondays_mullet(tab: BrowserTab) {
+  tab.type("Direction", "-22")
+  tab.type("Spin", "64")
+}
+
+test "each of a caught supper's buttons gives the focus back, and a held Enter goes no further" {
+  set_time_limit(120s)
+  (choice, focused, shown) = each(
+    ("Back to the pier", "Start again", "Supper is in the basket."),
+    ("Replay Monday", "Throw", "5 throws left"),
+    ("On to Tuesday", "Throw", "5 throws left"),
+  )
+  tab = open_game(width: 390)
+  aim_at_mondays_mullet(tab)
+  tab.press_in("Throw", "enter")
+  wait(6s)
+  tab.focus(choice)
+  hold_enter(tab)
+  expect tab.is_focused(focused) and tab.is_visible(shown)
+}
+
+test "after a throw by T the focus goes back where it was, and a held Enter doesn't press that" {
+  set_time_limit(120s)
+  tab = open_game(width: 390)
+
+  // This throw is abandoned, so its button is owed nothing.
+  tab.click("Tuesday")
+  tab.press_in("Throw", "enter")
+  tab.press_in("Monday", "enter")
+
+  aim_at_mondays_mullet(tab)
+  tab.press_in("Monday", "t")
+  wait(6s)
+  expect tab.is_focused("On to Tuesday")
+  hold_enter(tab)
+  expect tab.is_focused("Monday, caught in 1 throw") and tab.is_visible("Tuesday's supper")
+}
