@@ -46,6 +46,7 @@ The proofs stop at the page. No claim says what a view or a canvas draws, or wha
 - That the far shallows lie beyond the longest throw, and short of the shore that's drawn.
 - That an evening starts with its day's fish, short of the shallows, and that each supper can be caught in one throw, at three frame rates.
 - That the pointer, touch, keys and sliders set the throw that's made.
+- That after a throw from the Throw button, putting the haul away leaves the focus on that button, or on "Start again" in its place, and that a held Enter presses neither.
 - That a caught supper is saved as soon as it's in the net, with the throws that it took, even with two tabs playing, and the stars that this earns.
 - That the board, its sentence about the haul, the order and the lists show what the rules worked out, and picture the right kinds of fish.
 - That the board opens with its headline, its first row of fish and its buttons whole, hides no fish off to the side, and says "More below" for as long as there is. That's tried with four hauls, on six screens from 360 by 640 up.

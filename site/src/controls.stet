@@ -7,6 +7,23 @@ fn bearing(degrees: Int) -> Text {
   "{degrees.abs()}° {if degrees < 0 { "left" } else { "right" }}"
 }
 
+// The button is disabled while the net is out, which loses it the focus. So it takes that back once
+// the haul is put away, unless the evening was left before there was one.
+action throw() {
+  restart if running
+
+  game.throw()
+  await until game.haul is not none or game.can_throw
+  if game.haul is none { return }
+  await until game.haul is none
+  Window.focus("next-move")
+}
+
+fn start_again() {
+  game.start(game.day)
+  Window.focus("next-move")
+}
+
 pub view Controls() {
   aim = game.aim
 
@@ -33,9 +50,11 @@ pub view Controls() {
     />
     <MeshChoice/>
     if game.is_over {
-      <button class="primary" on.click={game.start(game.day)}>"Start again"</button>
+      <button id="next-move" class="primary" on.click={start_again()}>"Start again"</button>
     } else {
-      <button class="primary" disabled={not game.can_throw} on.click={game.throw()}>"Throw"</button>
+      <button id="next-move" class="primary" disabled={not game.can_throw} on.click={throw()}>
+        "Throw"
+      </button>
     }
   </section>
 }

@@ -1,5 +1,5 @@
 import test_tabs { wait }
-import ./playing { color_of, open_game, readings }
+import ./playing { color_of, open_game, readings, throw }
 
 with test_tabs
 
@@ -42,4 +42,14 @@ test "the net is drawn where it was aimed, and can't be thrown again while it's 
 
   // By now the horn has sunk two pixels below the mark.
   expect color_of(tab, 964.0, 504.0).r > 200
+}
+
+test "a double click on Start again doesn't go on to throw" {
+  set_time_limit(120s)
+  tab = open_game(width: 390)
+  throw(tab, -22, 50, 64)
+  tab.click("Back to the pier")
+  wait(1s)
+  tab.double_click("Start again")
+  expect tab.is_visible("5 throws left")
 }
