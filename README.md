@@ -9,10 +9,6 @@ It's written in Stet, whose pages are experimental. It has been tried only in Ch
     stet prove
     stet release        # writes the site to site/dist
 
-## Open questions
-
-- **Should leaving an evening ask first?** A click on another day abandons the one that's under way at once, and so does a reload. The page could ask, or save the evening.
-
 ## How to play
 
 - **Press and hold on the water,** just ahead of the fish. The place sets direction and strength, and holding winds up the spin. Let go when the ring turns gold. A quick click only aims. Escape, or letting go outside the picture, calls the throw off.
@@ -58,6 +54,7 @@ No test hears what speaker.stet makes of those requests. Its output has been mea
 
 ## Choices where the brief is silent
 
+- Leaving an evening doesn't ask first, and one that's under way isn't saved, since it's only five throws. A click on another day, or a reload, drops it at once.
 - A haul is sorted for you. Released fish leave the cove, so they can't be caught again.
 - A fish that bolts as far as the shallows turns along them. To either side, and past the pier, it may leave the picture until it calms down.
 - Changing the day scrolls back to the top, where the cove and the new order are.
