@@ -7,16 +7,26 @@ fn bearing(degrees: Int) -> Text {
   "{degrees.abs()}° {if degrees < 0 { "left" } else { "right" }}"
 }
 
-// The button is disabled while the net is out, which loses it the focus. So it takes that back once
-// the haul is put away, unless the evening was left before there was one.
-action throw() {
-  restart if running
+var is_focus_owed = false
 
-  game.throw()
+// Throw is disabled while the net is out, which loses it the focus. So it gets that back once the
+// haul is put away, unless the evening was left before there was one. This is a task because the
+// page may ignore a handler's call to focus, once its button has gone.
+task return_focus {
+  run while @is_focus_owed
+
   await until game.haul is not none or game.can_throw
-  if game.haul is none { return }
-  await until game.haul is none
-  Window.focus("next-move")
+  if game.haul is not none {
+    await until game.haul is none
+    Window.focus("next-move")
+  }
+
+  @is_focus_owed = false
+}
+
+fn throw_from_button() {
+  game.throw()
+  @is_focus_owed = true
 }
 
 fn start_again() {
@@ -52,7 +62,12 @@ pub view Controls() {
     if game.is_over {
       <button id="next-move" class="primary" on.click={start_again()}>"Start again"</button>
     } else {
-      <button id="next-move" class="primary" disabled={not game.can_throw} on.click={throw()}>
+      <button
+        id="next-move"
+        class="primary"
+        disabled={not game.can_throw}
+        on.click={throw_from_button()}
+      >
         "Throw"
       </button>
     }

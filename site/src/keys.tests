@@ -124,6 +124,17 @@ test "each of a caught supper's buttons gives the focus back, and a held Enter g
   expect tab.is_focused(focused) and tab.is_visible(shown)
 }
 
+test "Start again gets the focus even if a slider was moved while the last net was out" {
+  set_time_limit(120s)
+  tab = open_game(width: 390)
+  aim_at_mondays_mullet(tab)
+  tab.press_in("Throw", "enter")
+  tab.click("Spin")
+  wait(6s)
+  tab.press("escape")
+  expect tab.is_focused("Start again")
+}
+
 test "after a throw by T the focus goes back where it was, and a held Enter doesn't press that" {
   set_time_limit(120s)
   tab = open_game(width: 390)
