@@ -1,6 +1,6 @@
 # One Throw of the Net
 
-A cast-net game on a 2D canvas. You stand on a small pier at sunset with a supper order to fill, and five throws before the light goes. The net flares with its spin, lands, and draws inward as it sinks, while the fish bolt from its shadow and dive for the gap beneath. There are seven suppers, and each can be caught in one throw.
+A cast-net game on a 2D canvas. You stand on a small pier at sunset with a supper order to fill, and five throws before the light goes. The net flares with its spin, lands, and draws inward as it sinks, while the fish bolt from its shadow and dive for the gap beneath. The week has seven suppers, and each can be caught in one throw. A season is seven evenings in one cove, where tonight's catch changes tomorrow's.
 
 It's written in Stet, whose pages are experimental. It has been tried only in Chromium.
 
@@ -16,7 +16,17 @@ It's written in Stet, whose pages are experimental. It has been tried only in Ch
 - **Spin** opens the net, and too much snaps it back. A long throw needs less than a short one.
 - **A fine mesh** holds small fish but sinks slowly, so more get out underneath.
 
-A supper earns three stars in one throw, two in two or three throws, and one otherwise. The browser saves each day's best, but not an evening that's under way. Any day can be played at any time, and it always starts with the same fish.
+In the week, a supper earns three stars in one throw, two in two or three throws, and one otherwise. The browser saves each day's best, but not an evening that's under way. Any day can be played at any time, and it always starts with the same fish.
+
+## A season
+
+Choose one by a whole number from 1 to 9999. You're offered the lowest that you haven't finished, and asked before an unfinished one is replaced. The number decides each evening's depth (1.6 to 2.6 m), routes and ordered kinds. There are five throws an evening, as in the week, but no promise that one will do, and no replays.
+
+- **The cove** opens with 43 fish, evenly spaced in length: 11 sardines, 9 bream, 11 mullet, 6 flounder and 6 bass. Each keeps its number all season.
+- **Overnight,** a kept fish is gone for good, and a young one of its kind arrives, at the kind's shortest length and with the next unused number. A released fish swims again, but hasn't grown. The others grow 2 cm, up to their kind's longest.
+- **Orders** name one kind on evenings 1 and 2, two on 3 to 5, and three on 6 and 7. A line asks for 4 sardines, 3 bream, 3 mullet, 2 flounder or 2 bass. Its length is that of the fish at twice that count, longest first, but never under 12 cm. A kind with too few such fish is passed over. The ordered schools meet within reach every 24 seconds.
+- **Points.** A kept fish earns its length, and a released one costs 10. A filled order earns 50, and 20 for each throw left. Only a finished season sets a best for its number.
+- **It's saved as you go,** and two tabs share it. A throw is spent once it leaves the hand, and catches nothing if you leave before its weights meet the bottom. A saved season that's damaged is dropped, without harm to the week's stars.
 
 ## The rules, and what's proved
 
@@ -54,8 +64,8 @@ No test hears what speaker.stet makes of those requests. Its output has been mea
 
 ## Choices where the brief is silent
 
-- Leaving an evening doesn't ask first, and one that's under way isn't saved, since it's only five throws. A click on another day, or a reload, drops it at once.
-- A haul is sorted for you. Released fish leave the cove, so they can't be caught again.
+- Leaving one of the week's evenings doesn't ask first, and one that's under way isn't saved, since it's only five throws. A click on another day, or a reload, drops it at once.
+- A haul is sorted for you. Released fish leave the cove, so they can't be caught again that evening.
 - A fish that bolts as far as the shallows turns along them. To either side, and past the pier, it may leave the picture until it calms down.
 - Changing the day scrolls back to the top, where the cove and the new order are.
 - Fish in the water are drawn larger than life. On the board they're to scale with the ordered length, whose line runs through every row. The scale is smaller on a small screen, where a kind that wasn't caught also goes last, so that the board opens on fish.
