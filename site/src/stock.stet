@@ -1,6 +1,7 @@
 // The fish that live in a season's cove, and what a night does to them.
 import ./fish { Kind }
 import ./ledger { Ledger, Status }
+import ./plan { even_lengths }
 
 pub const cove_size = 43
 const nightly_growth = 2
@@ -29,12 +30,11 @@ pub type Stock { pub readonly fish: List<Numbered>, pub readonly eaten: List<Int
   claim every number in @eaten { number <= cove_size + @eaten.size }
   claim every one in @fish { one.kind.shortest <= one.length <= one.kind.longest }
 
-// School by school, with each one's lengths running evenly from the shortest to the longest.
+// They're listed school by school.
 fn opening_fish() -> List<Numbered> {
   var fish = List<Numbered>()
   for kind in Kind.all {
-    for i in 0..school_size(kind) {
-      length = kind.shortest + (kind.longest - kind.shortest) * i / (school_size(kind) - 1)
+    for length in even_lengths(kind, school_size(kind)) {
       fish.push(Numbered { number: fish.size + 1, kind, length })
     }
   }

@@ -1,10 +1,7 @@
 // The seven suppers, from the easiest to the hardest.
-import math { tau }
 import ./fish { Kind }
 import ./order { Line, Order }
-import ./plan { Plan, School }
-import ./space { Point }
-import ./swimming { Route }
+import ./plan { Plan, oval, school }
 
 pub table Day | label: Str {
   monday      | "Monday"
@@ -15,11 +12,6 @@ pub table Day | label: Str {
   saturday    | "Saturday"
   sunday      | "Sunday"
 }
-
-// Every school takes as long over a lap, so schools that meet once go on meeting. That's what lets
-// one throw fill an order for several kinds.
-const lap_seconds = 24.0
-const first_meeting = 10.0
 
 pub fn Day.next(self) -> Day? { Day.all.get(Int(self) + 1) }
 
@@ -108,20 +100,3 @@ pub fn Day.plan(self) -> Plan {
 }
 
 fn wants(count: Size, kind: Kind, min_length: Int) -> Line { Line { kind, count, min_length } }
-
-// Bigger fish keep further apart.
-fn school(count: Size, kind: Kind, route: Route) -> School {
-  School { kind, count, spread: F64(count).sqrt() * (0.14 + F64(kind.longest) * 0.0045), route }
-}
-
-// A route that's at this place, and at this share of the way round, when the schools meet.
-fn oval(at: (F64, F64), turn: F64, reach: (F64, F64), clockwise: Bool = false) -> Route {
-  lap = if clockwise { -lap_seconds } else { lap_seconds }
-  outward = Point.at_angle(tau * turn)
-  Route {
-    center: Point { x: at.0 - outward.x * reach.0, y: at.1 - outward.y * reach.1 },
-    reach: Point { x: reach.0, y: reach.1 },
-    lap_seconds: lap,
-    start: turn - first_meeting / lap,
-  }
-}
