@@ -27,20 +27,25 @@ pub spec fn can_fill(stock: Stock, line: Line) -> Bool {
 // Gives none for a kind that has too few fish to fill its line.
 fn line_for(stock: Stock, kind: Kind) -> Line? {
   claim if result is some(line) { line.kind == kind and can_fill(stock, line) }
+  claim result is not none or kind == :sardine
 
-  count = portion(kind)
-  min_length = max(least_length, stock.longest_first(kind)[2 * count - 1])
-  long_enough = stock.fish.count(one => one.kind == kind and one.length >= min_length)
-  if long_enough < count { none } else { Line { kind, count, min_length } }
+  (count, lengths) = (portion(kind), stock.longest_first(kind))
+  min_length = max(least_length, lengths[2 * count - 1])
+  if lengths[count - 1] < min_length { return none }
+  prove lengths[..count].count(length => length >= min_length) == count
+  prove lengths.count(length => length >= min_length) >= count
+  Line { kind, count, min_length }
 }
 
 pub fn draw_order(stock: Stock, kinds_wanted: Size, edit rng: Rng) -> Order {
   claim every line in result.lines { can_fill(stock, line) }
+  claim if kinds_wanted <= 4 { result.lines.size == kinds_wanted }
 
   var kinds = List<Kind>()
   kinds.extend(Kind.all)
   rng.shuffle(edit kinds)
   var lines = kinds.filter_map(kind => line_for(stock, kind))
+  prove lines.size >= kinds.count(kind => kind != :sardine)
   lines.truncate(kinds_wanted)
   Order(lines)
 }

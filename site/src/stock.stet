@@ -20,6 +20,7 @@ pub data Numbered { number: Int, kind: Kind, length: Int }
 // `eaten` has the numbers of the fish that were kept on earlier evenings.
 pub type Stock { pub readonly fish: List<Numbered>, pub readonly eaten: List<Int> = [] }
   claim @fish.size == cove_size
+  claim every kind: Kind { @fish.count(one => one.kind == kind) == school_size(kind) }
   // No number is listed twice, and a kept fish never comes back.
   claim every later in 0..@fish.size {
     every earlier in 0..later { @fish[earlier].number != @fish[later].number }
