@@ -64,13 +64,47 @@ pub fn Evening.new(plan: Plan) -> Evening {
   claim result.phase is :aiming and result.throws == 0
   claim every entry in result.ledger.entries { entry.status == :swimming }
 
+  stock = plan.residents().map(resident => (resident.kind, resident.length))
+  Evening.resume(plan, Ledger(plan.order, stock), 0)
+}
+
+// The ledger's fish take the places of the plan's residents, one for one, with the net in hand.
+pub fn Evening.resume(plan: Plan, ledger: Ledger, throws: Int) -> Evening {
+  proved require 0 <= throws <= throws_allowed
+  claim result.ledger == ledger and result.throws == throws
+  claim result.phase is :aiming and identical(result.depth, plan.depth)
+
   residents = plan.residents()
-  ledger = Ledger(plan.order, residents.map(resident => (resident.kind, resident.length)))
-  swimmers = List.filled_by(residents.size, id => {
+  swimmers = List.filled_by(ledger.entries.size, id => {
     Swimmer(ledger.entries[id].fish, residents[id].route, residents[id].station, plan.depth)
   })
 
-  Evening { depth: plan.depth, ledger, swimmers }
+  Evening { depth: plan.depth, ledger, swimmers, throws }
+}
+
+// Takes in the throws and hauls of another tab, while the fish and any net carry on where they are.
+// Returns false, and changes nothing, if those don't follow from what has happened here.
+pub fn Evening.catch_up(edit self, ledger: Ledger, throws: Int) -> Bool {
+  proved require throws <= throws_allowed
+  claim if result { @ledger == ledger and @throws == throws } else { identical(self, old self) }
+  claim @throws >= old @throws and identical(@swimmers, old @swimmers)
+  claim if old @phase is :casting(thrown) {
+    @phase is :casting(cast) and identical(cast.net, thrown.net)
+  } else {
+    identical(@phase, old @phase)
+  }
+
+  if throws < @throws or not ledger.follows_from(@ledger) { return false }
+  @ledger = ledger
+  @throws = throws
+
+  // A fish that the other net took didn't escape from this one.
+  if edit @phase is :casting(cast) {
+    cast.covered.retain(id => ledger.entries[id].status == :swimming)
+    cast.dived.retain(id => cast.covered.has(id))
+  }
+
+  true
 }
 
 pub fn Evening.wants_another_throw(self) -> Bool {

@@ -89,3 +89,21 @@ test "a big fish only ever crosses the ring below the weights" (spin: u8, offset
     }
   }
 }
+
+test "a fish that another tab lands from under a sinking net is neither caught nor an escape" {
+  var evening = three_mullet(3), other = three_mullet(3).ledger
+  evening.throw(good_throw, :medium)
+  while evening.seconds < 1.5 { evening.step(tick) }
+  other.land([1])
+  expect evening.catch_up(other, 2)
+  cast = play(edit evening, good_throw, :medium)
+  expect cast.covered == [0, 2] and cast.caught == [0, 2] and evening.throws == 2
+}
+
+test "an evening won't catch up with one that has fewer throws, or a landed fish swimming" {
+  var evening = three_mullet(3)
+  _ = play(edit evening, good_throw, :medium)
+  landed = copy evening.ledger
+  expect not evening.catch_up(landed, 0) and not evening.catch_up(three_mullet(3).ledger, 2)
+  expect evening.catch_up(landed, 1)
+}

@@ -73,6 +73,16 @@ pub fn Ledger.is_order_filled(self) -> Bool {
   @order.lines.all(line => @kept_of(line.kind) >= line.count)
 }
 
+// Whether this is the same list as an earlier one, but for fish that have been landed since.
+pub fn Ledger.follows_from(self, earlier: Ledger) -> Bool {
+  @order == earlier.order
+    and @entries.size == earlier.entries.size
+    and earlier.entries.all(entry => {
+      now = @entries[entry.fish.id]
+      now.fish == entry.fish and (entry.status == :swimming or now.status == entry.status)
+    })
+}
+
 // Two swimming fish of one kind were landed, and the first was kept but the second wasn't.
 pub spec fn is_chosen_over(before: [Entry], after: [Entry], kept: Int, released: Int) -> Bool {
   require before.size == after.size, 0 <= kept < after.size, 0 <= released < after.size

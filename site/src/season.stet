@@ -1,6 +1,6 @@
 // Seven evenings in one cove. This counts throws and fish, and knows nothing of where they swim.
 import ./almanac { SeasonNumber, plan_for }
-import ./evening { throws_allowed }
+import ./evening { Evening, throws_allowed }
 import ./kitchen { can_fill }
 import ./ledger { Ledger }
 import ./plan { Plan }
@@ -71,6 +71,7 @@ pub fn Season.new(number: SeasonNumber) -> Season {
 
 pub fn Season.evening(self) -> Int { @past.size + 1 }
 pub fn Season.plan(self) -> Plan { plan_for(@number, @evening(), @stock) }
+pub fn Season.resume(self) -> Evening { Evening.resume(@plan(), @ledger, @throws) }
 pub fn Season.tonight(self) -> Score { Score.of(@ledger, @throws) }
 
 pub fn Season.total(self) -> Int {
