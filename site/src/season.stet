@@ -1,4 +1,5 @@
 // Seven evenings in one cove. This counts throws and fish, and knows nothing of where they swim.
+import json { Json }
 import ./almanac { SeasonNumber, plan_for }
 import ./evening { Evening, throws_allowed }
 import ./kitchen { can_fill }
@@ -87,6 +88,7 @@ pub fn Season.is_evening_over(self) -> Bool {
 pub fn Season.is_finished(self) -> Bool { @evening() == season_length and @is_evening_over() }
 
 pub type Move = throw | land(List<Int>) | move_on
+pub Move is Json
 
 // Returns false, and changes nothing, if the move can't be made now.
 pub fn Season.play(edit self, move: Move) -> Bool {
