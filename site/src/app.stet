@@ -1,4 +1,5 @@
 // One Throw of the Net: cast a weighted net from a pier, and catch the evening's supper.
+import widgets/dialog
 import ./board { Board }
 import ./calendar { Calendar }
 import ./census { Census }
@@ -6,6 +7,7 @@ import ./controls { Controls }
 import ./game
 import ./help { Help }
 import ./keys
+import ./seasons { Seasons }
 import ./sound { MuteButton }
 import ./speaker { BrowserSpeaker, Speaker }
 import ./stage { Stage }
@@ -16,7 +18,7 @@ with Speaker = BrowserSpeaker {}
 view Page() {
   // On a phone the days are a long way down, out of sight of the cove or of the order.
   task show_new_day {
-    restart on game.day
+    restart on game.day, game.bookmark
 
     Window.scroll("html", 0, 0)
     Window.scroll("notes", 0, 0)
@@ -34,7 +36,9 @@ view Page() {
       <Supper/>
       <Census/>
       <Calendar/>
+      <Seasons/>
     </aside>
     if game.haul is some(haul) { <Board haul={haul}/> }
+    <dialog.ConfirmDialog/>
   </main>
 }

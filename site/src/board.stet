@@ -26,12 +26,14 @@ fn headline() -> Text {
 pub view Board(haul: Haul) {
   <dialog.AlertDialog class="haul" aria-label="The haul" on.close={game.gather_net()}>
     <div>
-      if game.ledger.is_order_filled() { <p class="award">{stars_for(game.throws)}</p> }
+      if game.season is none and game.ledger.is_order_filled() {
+        <p class="award">{stars_for(game.throws)}</p>
+      }
       <h2>{headline()}</h2>
       <p class="story">{haul.story()}</p>
     </div>
     <Ranks haul={haul}/>
-    <NextSteps/>
+    if game.season is none { <NextSteps/> } else { <NextInSeason/> }
   </dialog.AlertDialog>
 }
 
@@ -76,6 +78,21 @@ view NextSteps() {
     </button>
     if tomorrow is some(day) {
       <button class="primary" autofocus on.click={game.start(day)}>"On to {day.label}"</button>
+    }
+  </footer>
+}
+
+view NextInSeason() {
+  <footer>
+    <button
+      class.primary={not game.is_over}
+      autofocus={not game.is_over}
+      on.click={game.gather_net()}
+    >
+      "Back to the pier"
+    </button>
+    if game.is_over {
+      <button class="primary" autofocus on.click={game.next_evening()}>"Next evening"</button>
     }
   </footer>
 }

@@ -19,12 +19,13 @@ pub view Calendar() {
 
 view DayButton(day: Day, best: Throws?) {
   outcome = best.map(throws => ", caught in {throws.with_noun("throw", "throws")}") else ""
+  is_open = game.season is none and day == game.day
 
   <button
     class="plain"
     aria-label="{day.label}{outcome}"
-    aria-pressed={day == game.day}
-    on.click={if day != game.day { game.start(day) }}
+    aria-pressed={is_open}
+    on.click={if not is_open { game.start(day) }}
   >
     {day.label.first_bytes(3)}
     <span class="stars" class.earned={best is not none}>

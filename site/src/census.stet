@@ -40,12 +40,14 @@ view Tally(status: Status) {
 }
 
 view FullList(on.close) {
-  live rows = game.ledger.entries.map(entry => Row {
-    number: entry.fish.id + 1,
-    kind: entry.fish.kind.label,
-    length: entry.fish.length,
-    status: entry.status.label,
-  })
+  live rows = game.ledger.entries
+    .map(entry => Row {
+      number: game.season?.stock.fish[entry.fish.id].number else (entry.fish.id + 1),
+      kind: entry.fish.kind.label,
+      length: entry.fish.length,
+      status: entry.status.label,
+    })
+    .sorted_by(row => row.number)
 
   live columns = [
     data_table.column("number", "No.", width: 56),

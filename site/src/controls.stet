@@ -34,6 +34,11 @@ fn start_again() {
   Window.focus("next-move")
 }
 
+fn move_on() {
+  game.next_evening()
+  Window.focus("next-move")
+}
+
 pub view Controls() {
   aim = game.aim
 
@@ -59,7 +64,9 @@ pub view Controls() {
       on.nudge={game.nudge(spin: value)}
     />
     <MeshChoice/>
-    if game.is_over {
+    if game.is_over and game.season is not none {
+      <button id="next-move" class="primary" on.click={move_on()}>"Next evening"</button>
+    } else if game.is_over {
       <button id="next-move" class="primary" on.click={start_again()}>"Start again"</button>
     } else {
       <button

@@ -1,10 +1,14 @@
 // The page's state, and the only code that changes it.
 import storage
 import ./aim { Aim }
+import ./almanac { SeasonNumber }
 import ./evening { Evening, throws_allowed }
 import ./haul { Haul }
+import ./logbook { Bookmark }
 import ./net { Mesh }
 import ./progress { Progress, Throws }
+import ./saves
+import ./season { Move }
 import ./space { Point, mix }
 import ./week { Day }
 import ./windup { Windup }
@@ -15,7 +19,12 @@ live saved = storage.slot("progress", Progress {})
 pub live results = @saved.value
 
 pub var day = @results.first_open_day()
-pub var evening = Evening(@day.plan())
+
+// This is none while the week is being played.
+pub var bookmark: Bookmark? = if saves.was_in_season { saves.bookmark } else { none }
+pub live season = if @bookmark is none { none } else { saves.season }
+
+pub var evening = @season?.resume() else Evening(@day.plan())
 pub var aim = Aim {}
 pub var mesh = Mesh.medium
 var windup: Windup? = none
@@ -23,7 +32,7 @@ var windup: Windup? = none
 // The sun sinks a little with each throw. This follows it smoothly, from 0 to 1.
 pub var dusk = 0.0
 
-pub live plan = @day.plan()
+pub live plan = @season?.plan() else @day.plan()
 pub live is_winding = @windup?.spin() is not none
 
 // The evening changes with every frame, so the views follow just these parts of it.
@@ -41,7 +50,9 @@ pub fn choose_mesh(chosen: Mesh) { @mesh = chosen }
 
 pub fn throw() {
   @windup = none
+  if not @evening.can_throw() { return }
   @evening.throw(@aim, @mesh)
+  save_move(:throw)
 }
 
 // Only the first finger down has the net.
@@ -71,15 +82,51 @@ pub fn gather_net() { @evening.gather_net() }
 pub fn start(chosen: Day) {
   call_off()
   @day = chosen
+  @bookmark = none
   @evening = Evening(chosen.plan())
 }
+
+pub fn start_season(number: SeasonNumber) {
+  saves.begin(number)
+  resume_season()
+}
+
+// Any net that's out is left behind. With no season to go to, this goes back to the week.
+pub fn resume_season() {
+  saved_season = saves.season else return start(@day)
+  call_off()
+  @bookmark = saves.bookmark
+  @evening = saved_season.resume()
+}
+
+// The saved season has the last word, whichever tab wrote it.
+pub fn follow_season() {
+  if @bookmark is none { return }
+  if @bookmark == saves.bookmark and saves.season is some(season) {
+    if @evening.catch_up(season.ledger, season.throws) { return }
+  }
+
+  resume_season()
+}
+
+fn save_move(move: Move) {
+  meant_for = @bookmark else return
+  if saves.add(meant_for, move) { follow_season() } else { resume_season() }
+}
+
+pub fn next_evening() { save_move(:move_on) }
 
 // A long frame is cut into short steps, so that fish behave alike on a slow screen and a fast one.
 fn advance_evening(seconds: F64) {
   was_filled = @evening.ledger.is_order_filled()
+  was_out = @evening.phase is :casting(_)
   steps = (seconds / longest_step).ceil().to_int_clamped()
   for _ in 0..steps { @evening.step(seconds / F64(steps)) }
-  if @evening.ledger.is_order_filled() and not was_filled { save_result(@day, @evening.throws) }
+  if @bookmark is not none {
+    if was_out and @evening.phase is :hauling(cast, _) { save_move(:land(cast.caught)) }
+  } else if @evening.ledger.is_order_filled() and not was_filled {
+    save_result(@day, @evening.throws)
+  }
 }
 
 fn save_result(played: Day, throws_taken: Throws) {

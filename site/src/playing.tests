@@ -1,5 +1,11 @@
 // Helpers for the page's tests.
+import json
 import test_tabs { BoundingBox, BrowserTab, TestColor, css, open_blank_tab, wait }
+import ./almanac { SeasonNumber }
+import ./fish { Kind }
+import ./logbook { Logbook }
+import ./season { Move }
+import ./stock { Stock }
 
 pub fn open_game(width: Int = 1280, height: Int = 800) -> BrowserTab {
   tab = open_blank_tab()
@@ -67,4 +73,39 @@ pub fn catch_wednesday_bream(tab: BrowserTab) {
 pub fn catch_wednesday_flounder(tab: BrowserTab) {
   tab.click("Wide")
   throw(tab, -20, 43, 66)
+}
+
+pub fn start_season(tab: BrowserTab, number: Str) {
+  tab.type("Season number", number)
+  tab.click("Start season")
+}
+
+// Saves a season in which these moves have been made, and takes it up.
+pub fn load_season(tab: BrowserTab, number: SeasonNumber, moves: List<Move>) {
+  tab.store(:local, "season", json.encode(Logbook { id: "test", number, moves }))
+  if tab.count(css(".resume")) > 0 { tab.click(css(".resume")) }
+}
+
+pub fn lost_evenings(count: Size) -> List<Move> {
+  List.filled(count, 0).flat_map(_ => List.filled(5, Move.throw) + [Move.move_on])
+}
+
+// The ids of the fish that have these lengths on a season's first evening.
+pub fn opening_ids(kind: Kind, lengths: [Int]) -> List<Int> {
+  lengths.map(length => {
+    Stock().fish.find_where(one => one.kind == kind and one.length == length)
+      else panic("it's in the cove")
+  })
+}
+
+// The evening's number, the total, the throws left and the three lists.
+pub fn standing(tab: BrowserTab) -> Text {
+  parts = [".day span", ".throws", ".tally p"].flat_map(part => tab.texts(css(part)))
+  parts.join("; ")
+}
+
+// As season 10 opens, this lands mullet of 42, 40, 38, 36, 34 and 32 cm, for an order of three.
+pub fn throw_at_season_tens_mullet(tab: BrowserTab) {
+  tab.click("Wide")
+  start_throw(tab, 13, 91, 52)
 }

@@ -58,6 +58,7 @@ live prompt: Text = match game.evening.phase {
   :casting(_) => "The weights are sinking…"
   :hauling(cast, _) => "On the bottom, with {cast.caught.size} fish in the net"
   _ if game.is_over and game.ledger.is_order_filled() => "Supper is in the basket."
+  _ if game.is_over and game.season is not none => "The light has gone, and supper is short."
   _ if game.is_over => "It's too dark to throw again."
   _ if game.is_winding => "Let go when the ring turns gold."
   else => "Press and hold on the water, just ahead of the fish."

@@ -7,6 +7,7 @@
 }
 
 .day { margin: 0; color: #94422b; font-size: 0.72rem; font-weight: 700; letter-spacing: 0.08em }
+.day:has(span) { display: flex; justify-content: space-between; letter-spacing: 0; white-space: nowrap }
 h2 { margin: 0.1rem 0 0.5rem; font-size: 1.25rem; line-height: 1.2 }
 ul { margin: 0; padding: 0 }
 

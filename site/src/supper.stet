@@ -1,10 +1,18 @@
 // The note from the kitchen, which is ticked off as fish are kept.
 import ./game
 import ./portrait { Portrait }
+import ./season { season_length }
 
 pub view Supper() {
   <section class="supper" aria-label="The supper order">
-    <p class="day">"{game.day.label}'s supper"</p>
+    if game.season is some(season) {
+      <p class="day">
+        <span>"Season {season.number}, evening {season.evening()} of {season_length}"</span>
+        <span>"Total {season.total().with_commas()}"</span>
+      </p>
+    } else {
+      <p class="day">"{game.day.label}'s supper"</p>
+    }
     <h2>{game.plan.dish}</h2>
     <ul>
       for line in game.ledger.order.lines {

@@ -1,0 +1,74 @@
+// The part of the page where a season is chosen, or taken up again.
+import widgets/dialog
+import ./almanac { read_season_number }
+import ./game
+import ./saves
+import ./season { season_length }
+
+pub view Seasons() {
+  <section class="seasons" aria-label="The season">
+    <header>
+      <h2>"A season"</h2>
+      if game.season is some(season) {
+        <p>"{season.tonight().points().with_noun("point", "points")} this evening"</p>
+      } else {
+        <p>"{season_length} evenings in one cove"</p>
+      }
+    </header>
+    if saves.is_damaged {
+      <p>"The saved season was damaged, so it has been dropped."</p>
+    }
+    if game.season is none and saves.season is some(season) {
+      <button
+        class="resume"
+        on.click={
+          game.resume_season()
+          Window.focus("next-move")
+        }
+      >
+        "Back to season {season.number}, evening {season.evening()}"
+      </button>
+    }
+    <Chooser offered={1}/>
+  </section>
+}
+
+// Returns true if there's nothing to lose, or the player is willing to lose it.
+fn may_replace() -> Bool {
+  season = saves.season else return true
+  if season.is_finished() { return true }
+  await dialog.confirm(
+    "Give up season {season.number}?",
+    detail: "It's on evening {season.evening()}, and only a finished season sets a best.",
+    accept: "Give it up",
+    decline: "Keep it",
+    is_destructive: true,
+  )
+}
+
+view Chooser(offered: Int) {
+  var typed = "{offered}"
+  var is_refused = false
+
+  fn start() {
+    chosen = read_season_number(@typed)
+    @is_refused = chosen is none
+    number = chosen else return
+    if not await may_replace() { return }
+    @typed = "{offered}"
+    game.start_season(number)
+    Window.focus("next-move")
+  }
+
+  <form on.submit={await start()}>
+    <input
+      aria-label="Season number"
+      aria-invalid={@is_refused}
+      inputmode="numeric"
+      autocomplete="off"
+      value={edit @typed}
+    />
+    <button>"Start season"</button>
+    if @is_refused { <p role="alert">"Choose a whole number from 1 to 9999."</p> }
+  </form>
+}

@@ -1,0 +1,73 @@
+import test_tabs { css, role, wait }
+import ./playing {
+  load_season, open_game, opening_ids, standing, start_season, throw_at_season_tens_mullet,
+}
+
+with test_tabs
+
+test "a season's supper earns points and no stars, and leads to an evening that can't be undone" {
+  set_time_limit(120s)
+  tab = open_game()
+  start_season(tab, "10")
+  expect standing(tab)
+    == "Season 10, evening 1 of 7; Total 0; 5 throws left; Swimming 43; Kept 0; Released 0"
+  expect tab.texts(css(".supper :is(h2, b, small)"))
+    == ["Grilled mullet with lemon", "3 mullet", "32 cm or longer"]
+  throw_at_season_tens_mullet(tab)
+  wait(6s)
+  expect tab.texts(css("dialog footer button")) == ["Back to the pier", "Next evening"]
+  expect tab.count(css(".award")) == 0 and tab.stored(:local, "progress") is none
+  tab.click("Back to the pier")
+  expect tab.texts(css("#next-move")) == ["Next evening"] and tab.is_focused("Next evening")
+  expect tab.is_visible("220 points this evening")
+  tab.press("enter")
+  expect standing(tab)
+    == "Season 10, evening 2 of 7; Total 220; 5 throws left; Swimming 43; Kept 0; Released 0"
+  expect tab.is_focused("Throw")
+}
+
+test "the list keeps each fish's number, and has the young ones last" {
+  tab = open_game()
+  haul = opening_ids(:mullet, [42, 38, 34, 32, 26]) + opening_ids(:sardine, [15])
+  load_season(tab, 30, [:throw, :land(haul), :move_on])
+  expect tab.texts(css(".supper :is(b, small)")) == ["3 mullet", "26 cm or longer"]
+  tab.click("See the list")
+  tab.scroll_by(css(".fish-table"), 0.0, 5000.0)
+  wait(500ms)
+  rows = tab.texts(css("tbody tr")).filter(row => row.ends_with("Swimming"))
+  expect rows[rows.size - 3..] == [44, 45, 46].map(number => "{number} Mullet 22 Swimming")
+  expect rows.has("{opening_ids(:bass, [58])[0] + 1} Bass 58 Swimming")
+  expect rows.has("{opening_ids(:bass, [38])[0] + 1} Bass 40 Swimming")
+}
+
+test "anything but a whole number from 1 to 9999 is refused, and leaves the season as it was" {
+  tab = open_game()
+  load_season(tab, 3, [:throw])
+  before = (standing(tab), tab.stored(:local, "season"))
+  expect tab.count(role(:alert)) == 0
+  for typed in ["0", "10000", "2.5", "abc", ""] {
+    start_season(tab, typed)
+    expect tab.is_visible("Choose a whole number from 1 to 9999.") and tab.count(css("dialog")) == 0
+    expect (standing(tab), tab.stored(:local, "season")) == before
+  }
+}
+
+test "typing in the number's field neither throws nor changes the mesh" {
+  tab = open_game()
+  for key in ["t", "1"] { tab.press_in("Season number", key) }
+  expect tab.is_visible("5 throws left") and tab.is_visible("holds over 20 cm")
+}
+
+test "replacing an unfinished season asks first, even from the week" {
+  tab = open_game()
+  load_season(tab, 3, [:throw])
+  start_season(tab, "9999")
+  expect tab.is_visible("Give up season 3?")
+  tab.click("Keep it")
+  expect standing(tab).starts_with("Season 3, evening 1 of 7; Total 0; 4 throws left")
+  tab.click("Friday")
+  start_season(tab, "9999")
+  tab.click("Give it up")
+  expect standing(tab).starts_with("Season 9999, evening 1 of 7; Total 0; 5 throws left")
+  expect tab.is_focused("Throw") and tab.value("Season number") == "1"
+}
