@@ -19,7 +19,7 @@ fn headline() -> Text {
   } else if game.is_over {
     "The light has gone, and supper is short"
   } else {
-    "The haul from throw {game.throws}"
+    "The haul from throw {game.own_throw}"
   }
 }
 

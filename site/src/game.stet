@@ -29,6 +29,9 @@ pub var aim = Aim {}
 pub var mesh = Mesh.medium
 var windup: Windup? = none
 
+// Which of the evening's throws was made here last, since another tab may have thrown after it.
+pub var own_throw = 0
+
 // The sun sinks a little with each throw. This follows it smoothly, from 0 to 1.
 pub var dusk = 0.0
 
@@ -52,6 +55,7 @@ pub fn throw() {
   @windup = none
   if not @evening.can_throw() { return }
   @evening.throw(@aim, @mesh)
+  @own_throw = @evening.throws
   save_move(:throw)
 }
 
@@ -99,8 +103,14 @@ pub fn resume_season() {
   @evening = saved_season.resume()
 }
 
+task follow_other_tabs {
+  restart on saves.season, saves.bookmark
+
+  follow_season()
+}
+
 // The saved season has the last word, whichever tab wrote it.
-pub fn follow_season() {
+fn follow_season() {
   if @bookmark is none { return }
   if @bookmark == saves.bookmark and saves.season is some(season) {
     if @evening.catch_up(season.ledger, season.throws) { return }

@@ -6,16 +6,22 @@ import ./game
 import ./logbook { Bookmark, Logbook }
 import ./season { Move }
 
-live book = storage.slot<Logbook?>("season", none, on.outside_change: game.follow_season())
+live book = storage.slot<Logbook?>("season", none)
 
 // A reload goes back to what its own tab was playing, and a new tab to what was chosen last.
 live is_in_season_here = storage.slot("in-season", false, area: :session)
 live is_in_season_lately = storage.slot("in-season", false)
 
-pub live season = @book.value?.season()
-pub live bookmark = @book.value?.bookmark()
-pub live is_damaged = @book.is_unreadable or (@book.value is not none and @season is none)
+// The slot holds on to its last value if that's damaged while the page is open.
+live legible = if @book.is_unreadable { none } else { @book.value }
+
+pub live season = @legible?.season()
+pub live bookmark = @legible?.bookmark()
+pub live is_damaged = @book.is_unreadable or (@legible is not none and @season is none)
 pub live was_in_season = @is_in_season_here.found else @is_in_season_lately.value
+
+// Whether the browser refused to save the latest move.
+pub var is_stuck = false
 
 task remember_mode {
   restart on game.bookmark
@@ -26,7 +32,14 @@ task remember_mode {
 
 pub fn begin(number: SeasonNumber) { @book.set(Logbook { id: page.uuid(), number, moves: [] }) }
 
-// Returns false if the newest saved season has no place for the move.
+// Returns false if the newest saved season has no place for the move, or it can't be saved. A
+// reload would undo such a move, and so win back a throw.
 pub fn add(meant_for: Bookmark, move: Move) -> Bool {
-  @book.change(it => edit it is some(book) and book.add(meant_for, move))
+  is_added = @book.change(it => edit it is some(book) and book.add(meant_for, move))
+  @is_stuck = is_added and @book.has_failed
+  if @is_stuck {
+    @book.change(it => if edit it is some(book) { _ = book.moves.pop() })
+  }
+
+  is_added and not @is_stuck
 }
