@@ -4,12 +4,20 @@
 h2 { margin: 0; color: var(--lamp); font-size: 1.7rem; line-height: 1.15 }
 .award { float: right; margin-left: 1rem; color: var(--lamp); font-size: 1.9rem; line-height: 1 }
 .story { margin: 0.3rem 0 1rem; color: var(--mist) }
+
+.points { display: flex; gap: 0.3rem; margin: -0.3rem 0 0.8rem }
+.points div { flex: auto; padding: 0.25rem 0.3rem; border-radius: 0.4rem; background: var(--night); line-height: 1.2; text-align: center; white-space: nowrap }
+.points dt { color: var(--mist); font-size: 0.78rem; font-weight: 400 }
+.points dd { margin: 0; font-size: 1.15rem; font-weight: 700 }
+.points div:last-child dd { color: var(--lamp) }
+.haul:has(.points) { --points-height: 3.4rem }
+
 footer { display: flex; flex-wrap: wrap; gap: 0.6rem; justify-content: end; margin-top: 1rem }
 
 .board {
   /* A centimeter of fish shrinks on a short screen, so that a 58 cm bass fits in the room that the
      words, labels and buttons leave. */
-  --cm: clamp(1.5px, var(--room) / 58, 4px);
+  --cm: clamp(1.5px, (var(--room) - var(--points-height, 0px)) / 58, 4px);
   --room: calc(100svh - 20rem);
   --label-height: 2.3rem;
   display: flex;
@@ -80,6 +88,9 @@ p { margin: 0; color: #e6d2b3; font-size: 0.85rem }
   border-bottom: 1px solid #857162;
 }
 
+/* A season may order bass of 58 cm, which leaves no room to spare above the line. */
+.haul:has(.points) .mark { margin-top: 0 }
+
 .mark .line { margin-top: -2px }
 li .line { margin-top: calc(-1 * var(--ordered-height)) }
 
@@ -96,6 +107,9 @@ li b { display: block; font-size: 0.85rem }
   h2, .award { font-size: 1.3rem }
   .board { --room: min(100svh - 27rem, 58 * 3px); padding: 0.75rem }
   footer button { flex: auto }
+  .points { gap: 2px }
+  .points div { padding-inline: 0 }
+  .points dt { font-size: 0.66rem }
 }
 
 @media (max-height: 500px) {
@@ -104,6 +118,10 @@ li b { display: block; font-size: 0.85rem }
   .story { margin: 0.1rem 0 0.4rem }
   .board { --room: calc(100svh - 14.75rem); max-height: none; padding: 0.4rem 0.75rem 0.7rem }
   header { margin-bottom: 0.1rem }
+  .haul:has(.points) { --points-height: 1.7rem }
+  .points { margin: 0 0 0.4rem }
+  .points div { display: flex; gap: 0.4rem; justify-content: center; align-items: baseline; padding-block: 0.1rem }
+  .points dd { font-size: 0.9rem }
 }
 
 /* A small screen may have room for just one row, which goes to a kind that was caught. */

@@ -8,6 +8,7 @@ import ./haul { Haul, verdict_on }
 import ./ledger { Entry }
 import ./portrait { Portrait }
 import ./progress { stars_for }
+import ./score { Score }
 
 fn headline() -> Text {
   if game.ledger.is_order_filled() {
@@ -31,10 +32,27 @@ pub view Board(haul: Haul) {
       }
       <h2>{headline()}</h2>
       <p class="story">{haul.story()}</p>
+      if game.season is some(season) { <Points score={season.tonight()}/> }
     </div>
     <Ranks haul={haul}/>
     if game.season is none { <NextSteps/> } else { <NextInSeason/> }
   </dialog.AlertDialog>
+}
+
+view Points(score: Score) {
+  parts = [
+    ("Fish kept", score.for_kept),
+    ("Fish released", score.for_released),
+    ("Order", score.for_order),
+    ("Throws left", score.for_throws_left),
+    ("This evening", score.points()),
+  ]
+
+  <dl class="points" aria-label="The evening's points">
+    for (name, points) in parts key name {
+      <div><dt>{name}</dt><dd>"{points}"</dd></div>
+    }
+  </dl>
 }
 
 fn runs_on_below(board: Element) -> Bool {

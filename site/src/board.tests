@@ -3,7 +3,7 @@ import ./net { Mesh }
 import ./week { Day }
 import ./playing {
   catch_wednesday_bream, catch_wednesday_flounder, is_within, open_game, screen_of, start_throw,
-  throw,
+  throw, lost_evenings, load_season, opening_ids, throw_at_season_tens_mullet,
 }
 
 with test_tabs
@@ -195,6 +195,54 @@ test "on any screen, the board opens whole, and says that there's more until eve
     wait(250ms)
     expect_whole_on_opening(tab, width, height)
     expect_to_scale(tab)
+    expect_every_fish_seen(tab)
+  }
+}
+
+fn points(tab: BrowserTab) -> Text { tab.texts(css(".points :is(dt, dd)")).join(" ") }
+
+test "in a season the board has the parts of the evening's points, in place of stars" {
+  set_time_limit(120s)
+  tab = open_game()
+  load_season(tab, 10, [])
+  throw_at_season_tens_mullet(tab)
+  wait(6s)
+  expect points(tab) == "Fish kept 120 Fish released -30 Order 50 Throws left 80 This evening 220"
+  expect tab.count(css(".award")) == 0
+}
+
+test "the points are for the whole evening so far, and a short supper can earn less than nothing" {
+  set_time_limit(120s)
+  tab = open_game()
+  haul = opening_ids(:bass, [50, 42]) + opening_ids(:sardine, [19, 18, 17, 16, 15, 14, 13])
+  load_season(tab, 1, [:throw, :land(haul), :throw, :throw])
+  for headline in ["The haul from throw 4", "The light has gone, and supper is short"] {
+    if tab.count(css("dialog")) > 0 { tab.click("Back to the pier") }
+    throw(tab, 45, 100, 0)
+    expect tab.is_visible(headline)
+    expect points(tab) == "Fish kept 50 Fish released -80 Order 0 Throws left 0 This evening -30"
+  }
+
+  tab.click(css("dialog button", text: "Next evening"))
+  expect tab.texts(css(".day span")) == ["Season 1, evening 2 of 7", "Total -30"]
+}
+
+test "on any screen, a season's board opens with its points and its longest bass whole" {
+  set_time_limit(120s)
+  tab = open_game(width: 390)
+  load_season(tab, 3, lost_evenings(6) + [:throw, :throw, :throw, :throw])
+  wait(9s)
+  throw(tab, 12, 55, 62)
+  expect tab.texts(css(".rank[aria-label=Bass] li b"))[0] == "58"
+  for (width, height) in [
+    (1280, 800), (1024, 560), (844, 390), (667, 375), (390, 800), (360, 640),
+  ] {
+    tab.resize(width, height)
+    wait(250ms)
+    expect_whole_on_opening(tab, width, height)
+    dialog = tab.bounding_box(css("dialog"))
+    expect tab.bounding_boxes(css(".points :is(dt, dd)")).count(box => is_within(box, dialog)) == 10
+    expect not tab.overflows_horizontally(css(".points, .points div"))
     expect_every_fish_seen(tab)
   }
 }
