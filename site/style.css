@@ -31,6 +31,10 @@ main {
 /* The table's own padding leaves no room for its words on a phone. */
 .fish-table :is(th, td) { padding-inline: 0.5rem }
 
+/* All seven evenings fit a phone that's held sideways. */
+dialog.results { width: min(21rem, 94vw); padding: 0.75rem 1rem }
+.results :is(tr, th, td) { height: auto; padding-block: clamp(0px, 3svh - 10px, 0.5rem) }
+
 main {
   display: grid;
   grid-template:

@@ -7,6 +7,7 @@ import ./controls { Controls }
 import ./game
 import ./help { Help }
 import ./keys
+import ./results { Results }
 import ./seasons { Seasons }
 import ./sound { MuteButton }
 import ./speaker { BrowserSpeaker, Speaker }
@@ -39,6 +40,9 @@ view Page() {
       <Seasons/>
     </aside>
     if game.haul is some(haul) { <Board haul={haul}/> }
+    if game.is_showing_results and game.season is some(season) {
+      <Results season={season} on.close={game.close_results(); Window.focus("next-move")}/>
+    }
     <dialog.ConfirmDialog/>
   </main>
 }

@@ -22,6 +22,12 @@ pub fn Bests.record(edit self, season: Season) {
   @totals[season.number] = max(total, @totals.get(season.number) else total)
 }
 
+pub fn Bests.counting(self, season: Season?) -> Bests {
+  var bests = copy self
+  if season is some(played) { bests.record(played) }
+  bests
+}
+
 // Once they've all been finished, it starts again from 1.
 pub fn Bests.lowest_unfinished(self) -> SeasonNumber {
   claim every number: SeasonNumber {

@@ -110,7 +110,7 @@ view NextInSeason() {
       "Back to the pier"
     </button>
     if game.is_over {
-      <button class="primary" autofocus on.click={game.next_evening()}>"Next evening"</button>
+      <button class="primary" autofocus on.click={game.move_on()}>{game.onward}</button>
     }
   </footer>
 }

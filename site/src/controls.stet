@@ -35,7 +35,7 @@ fn start_again() {
 }
 
 fn move_on() {
-  game.next_evening()
+  game.move_on()
   Window.focus("next-move")
 }
 
@@ -65,7 +65,7 @@ pub view Controls() {
     />
     <MeshChoice/>
     if game.is_over and game.season is not none {
-      <button id="next-move" class="primary" on.click={move_on()}>"Next evening"</button>
+      <button id="next-move" class="primary" on.click={move_on()}>{game.onward}</button>
     } else if game.is_over {
       <button id="next-move" class="primary" on.click={start_again()}>"Start again"</button>
     } else {

@@ -29,6 +29,8 @@ pub var aim = Aim {}
 pub var mesh = Mesh.medium
 var windup: Windup? = none
 
+pub var is_showing_results = false
+
 // Which of the evening's throws was made here last, since another tab may have thrown after it.
 pub var own_throw = 0
 
@@ -36,6 +38,7 @@ pub var own_throw = 0
 pub var dusk = 0.0
 
 pub live plan = @season?.plan() else @day.plan()
+pub live onward: Text = if @season?.is_finished() == true { "See results" } else { "Next evening" }
 pub live is_winding = @windup?.spin() is not none
 
 // The evening changes with every frame, so the views follow just these parts of it.
@@ -86,6 +89,7 @@ pub fn gather_net() { @evening.gather_net() }
 pub fn start(chosen: Day) {
   call_off()
   @day = chosen
+  close_results()
   @bookmark = none
   @evening = Evening(chosen.plan())
 }
@@ -99,6 +103,7 @@ pub fn start_season(number: SeasonNumber) {
 pub fn resume_season() {
   saved_season = saves.season else return start(@day)
   call_off()
+  close_results()
   @bookmark = saves.bookmark
   @evening = saved_season.resume()
 }
@@ -124,7 +129,15 @@ fn save_move(move: Move) {
   if saves.add(meant_for, move) { follow_season() } else { resume_season() }
 }
 
-pub fn next_evening() { save_move(:move_on) }
+// After the last evening, this opens the results.
+pub fn move_on() {
+  was_finished = @season?.is_finished() == true
+  gather_net()
+  if @season?.is_settled() == false { save_move(:move_on) }
+  @is_showing_results = was_finished and @season?.is_settled() == true
+}
+
+pub fn close_results() { @is_showing_results = false }
 
 // A long frame is cut into short steps, so that fish behave alike on a slow screen and a fast one.
 fn advance_evening(seconds: F64) {

@@ -2,11 +2,15 @@
 import page
 import storage
 import ./almanac { SeasonNumber }
+import ./bests { Bests }
 import ./game
 import ./logbook { Bookmark, Logbook }
 import ./season { Move }
 
 live book = storage.slot<Logbook?>("season", none)
+
+// These are kept apart, so that they outlast a season that's damaged.
+live saved_bests = storage.slot("bests", Bests {})
 
 // A reload goes back to what its own tab was playing, and a new tab to what was chosen last.
 live is_in_season_here = storage.slot("in-season", false, area: :session)
@@ -20,6 +24,9 @@ pub live bookmark = @legible?.bookmark()
 pub live is_damaged = @book.is_unreadable or (@legible is not none and @season is none)
 pub live was_in_season = @is_in_season_here.found else @is_in_season_lately.value
 
+// A finished season counts at once, but isn't saved as a best while a net could still lower it.
+pub live bests = @saved_bests.value.counting(@season)
+
 // Whether the browser refused to save the latest move.
 pub var is_stuck = false
 
@@ -30,7 +37,15 @@ task remember_mode {
   @is_in_season_lately.set(game.bookmark is not none)
 }
 
-pub fn begin(number: SeasonNumber) { @book.set(Logbook { id: page.uuid(), number, moves: [] }) }
+fn save_best() {
+  played = @season else return
+  if played.is_finished() { @saved_bests.change(it => it.record(played)) }
+}
+
+pub fn begin(number: SeasonNumber) {
+  save_best()
+  @book.set(Logbook { id: page.uuid(), number, moves: [] })
+}
 
 // Returns false if the newest saved season has no place for the move, or it can't be saved. A
 // reload would undo such a move, and so win back a throw.
@@ -41,5 +56,6 @@ pub fn add(meant_for: Bookmark, move: Move) -> Bool {
     @book.change(it => if edit it is some(book) { _ = book.moves.pop() })
   }
 
+  if @season?.is_settled() == true { save_best() }
   is_added and not @is_stuck
 }

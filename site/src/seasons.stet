@@ -6,6 +6,8 @@ import ./saves
 import ./season { season_length }
 
 pub view Seasons() {
+  live offered = saves.bests.lowest_unfinished()
+
   <section class="seasons" aria-label="The season">
     <header>
       <h2>"A season"</h2>
@@ -29,7 +31,7 @@ pub view Seasons() {
         "Back to season {season.number}, evening {season.evening()}"
       </button>
     }
-    <Chooser offered={1}/>
+    <Chooser key={@offered} offered={@offered}/>
   </section>
 }
 
