@@ -41,7 +41,13 @@ view Page() {
     </aside>
     if game.haul is some(haul) { <Board haul={haul}/> }
     if game.is_showing_results and game.season is some(season) {
-      <Results season={season} on.close={game.close_results(); Window.focus("next-move")}/>
+      <Results
+        season={season}
+        on.close={
+          game.close_results()
+          Window.focus("next-move")
+        }
+      />
     }
     <dialog.ConfirmDialog/>
   </main>

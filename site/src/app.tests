@@ -1,5 +1,6 @@
 import test_tabs { BrowserTab, css, wait }
-import ./playing { color_of, is_within, open_game, screen_of, throw }
+import ./playing { color_of, is_within, load_season, lost_evenings, open_game, screen_of, throw }
+import ./season { Move }
 import ./week { Day }
 
 with test_tabs
@@ -52,6 +53,56 @@ test "on every day, a phone shows all that a throw needs at once, with nothing o
       == 3 * day.plan().order.lines.size
     expect not tab.overflows_horizontally(css("html, aside, .setting p, .supper li"))
   }
+}
+
+// Season 9999 has the longest name, and landing every fish on each evening makes a long total.
+test "on every evening of a season, a phone also shows the evening's number and the total" {
+  set_time_limit(120s)
+  (width, height) = each((844, 390), (667, 375), (390, 800), (360, 640))
+  tab = open_game(width: width, height: height)
+  for (number, evening) in [(1, 7), (2, 7), (3, 7), (1, 4), (9999, 3), (9999, 7)] {
+    greedy: List<Move> = [:throw, :land(List.filled_by(43, id => id)), :move_on]
+    tab.click("Monday")
+    load_season(tab, number, List.filled(evening - 1, 0).flat_map(_ => greedy))
+    expect tab.is_visible("Season {number}, evening {evening} of 7")
+    parts =
+      tab.bounding_boxes(css(".cove, .segmented button, .controls .primary, .supper li, .day span"))
+    expect parts.size == 7 + if evening == 7 { 3 } else { 2 }
+    for i, part in parts {
+      expect is_within(part, screen_of(width, height))
+      expect not parts[..i].any(other => other.overlaps(part))
+    }
+
+    expect is_within(tab.bounding_box(css(".throws", text: "5 throws left")), parts[0])
+    aside = tab.bounding_box(css("aside"))
+    expect tab.bounding_boxes(css(".supper li, .day span")).all(box => is_within(box, aside))
+    expect not tab.overflows_horizontally(css("html, aside, .day, .supper li"))
+  }
+
+  load_season(tab, 1, lost_evenings(1)[..5])
+  expect tab.is_visible("Next evening") and not tab.overflows_horizontally(css("#next-move"))
+}
+
+test "the help promises supper in one throw only for the week, and explains the season" {
+  tab = open_game(width: 390)
+  tab.click("How to play")
+  for words in [
+    "In the week every order can be filled in one, but a season makes no such promise.",
+    "7 evenings in one cove of 43 fish",
+    "the others grow 2 cm",
+    "a released one costs 10.",
+    "A filled order earns 50, and 20 for each throw left.",
+    "no evening can be replayed",
+  ] {
+    expect tab.has_text(css("dialog"), words)
+  }
+}
+
+test "clicking about at random in a season breaks nothing" {
+  set_time_limit(120s)
+  tab = open_game()
+  load_season(tab, 1, lost_evenings(6)[..35])
+  tab.run_random_steps(40)
 }
 
 test "a large screen has the cove above the controls, and the order beside them" {

@@ -28,4 +28,5 @@
   .controls { grid-template-columns: 1fr 1fr 1fr minmax(9.5rem, 1.2fr) 6rem; gap: 1.5vw; padding: 0.25rem 0.6rem 0.5rem }
   .setting p { font-size: clamp(0.68rem, 1.6vw, 0.82rem) }
   .primary { grid-column: auto; padding-inline: 0; font-size: 0.95rem }
+  .onward { padding-inline: 0.4rem; line-height: 1.1; white-space: normal }
 }

@@ -65,7 +65,7 @@ pub view Controls() {
     />
     <MeshChoice/>
     if game.is_over and game.season is not none {
-      <button id="next-move" class="primary" on.click={move_on()}>{game.onward}</button>
+      <button id="next-move" class="primary onward" on.click={move_on()}>{game.onward}</button>
     } else if game.is_over {
       <button id="next-move" class="primary" on.click={start_again()}>"Start again"</button>
     } else {

@@ -4,7 +4,7 @@ import ./ledger { Ledger, Status }
 import ./plan { even_lengths }
 
 pub const cove_size = 43
-const nightly_growth = 2
+pub const nightly_growth = 2
 
 pub table school_size(kind: Kind) -> Size {
   :sardine  => 11
