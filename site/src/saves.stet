@@ -45,6 +45,7 @@ fn save_best() {
 pub fn begin(number: SeasonNumber) {
   save_best()
   @book.set(Logbook { id: page.uuid(), number, moves: [] })
+  @is_stuck = @book.has_failed
 }
 
 // Returns false if the newest saved season has no place for the move, or it can't be saved. A

@@ -90,6 +90,20 @@ test "two nets that come down on the same fish at once cost two throws, and land
   expect [first, second].map(tab => tab.count(css(".rank li"))).sorted() == [0, 6]
 }
 
+test "a net waits in a hidden tab, and then finds only the fish that the other tab left" {
+  set_time_limit(120s)
+  (first, second) = two_tabs_on_season_ten()
+  throw_at_season_tens_mullet(first)
+  first.hide()
+  throw_at_season_tens_mullet(second)
+  wait(6s)
+  first.show()
+  wait(6s)
+  expect first.is_visible("The net came up empty. On the way down, 5 slipped through the mesh.")
+  expect second.count(css(".rank li")) == 6
+  expect standing(first) == "Season 10, evening 1 of 7; Total 200; Swimming 37; Kept 3; Released 3"
+}
+
 test "a board goes on naming its own throw while another tab throws" {
   set_time_limit(120s)
   (first, second) = two_tabs_on_season_ten()
@@ -115,6 +129,7 @@ test "a net catches nothing once another tab has gone on to the next evening, or
 }
 
 test "a damaged season is dropped, and the week keeps its stars" {
+  set_time_limit(120s)
   damaged = each(
     `{"id":"test","number":10,"moves":["thr`,
     `{"id":"test","number":0,"moves":[]}`,
