@@ -36,13 +36,22 @@ These are proved, in the rules' files in site/src.
 - That moment, and the ring's place and size, follow from the aim and the mesh that were thrown. Nothing steers a net that has left the hand. On every day's bottom, the ring is smaller than it landed, and still open.
 - **Every fish is listed as swimming, kept or released, and none is counted twice.** The three lists add up to all the fish. During an evening no fish appears, vanishes or changes its kind or length, one that's kept or released stays that way, and the order and the depth stay the same.
 - No fish is kept that's too short, wasn't ordered, or is over the order's count. None is released while the order still needs it, or while a shorter one of its kind is kept from the same haul. No order names a kind twice.
-- A throw is taken exactly when the net is in hand, the order isn't filled, and fewer than five have been taken. It counts as one.
+- A throw is taken exactly when the net is in hand, the order isn't filled, and fewer than five have been taken. It counts as one. (A season also has to save it, as below.)
 - A haul is just the fish that left the water as the weights met the bottom, and it stays the same until it's put away. It's sorted into kinds, with each fish there once, longest first, and rightly called kept, short or spare.
 - The counts of escapes take in each fish that was inside the ring at the splash and wasn't caught, once, and no other.
 - **An escape is told by the way that the fish went.** One that ends outside the ring "dived out under the weights" if it was below them when it last left, whatever its size. Any other that fits the mesh "slipped through the mesh", even if it's still inside the ring. One that's too big for the mesh is never counted as slipping through. That it really can't is only tested.
 - Recording a result leaves the day's best as the fewer of that result and its earlier best, and changes no other day. A saved number below one counts as no result.
 - If the fish start short of the far shallows, 15 m out, none ever swims beyond them.
 - A press of under a quarter of a second, by the times of its own events, isn't a throw. A longer one is, once its spin has begun to rise.
+
+These are proved of a season, whatever its number and whatever is caught.
+
+- **Every order can be filled from fish that are swimming as its evening starts, and that some mesh holds.** That's about there being enough such fish, and not about the throws that it takes. Only sardines are ever passed over, and no order is short of lines for it. The depth is from 1.6 to 2.6 m.
+- **Every evening lists 43 fish, each number once, and a kept fish's number never comes back.** Each fish comes through the night as described above.
+- **The total is exactly what the season's fish and throws earned.** An evening's points are the sum of its fish, and of the order and the throws left once it's filled. They're carried over unchanged, and neither a throw nor a night adds any.
+- No move takes back a throw or an evening, or changes a fish that has been landed that evening. Each haul needs a throw of its own. The next evening comes only once the order is filled or five throws are spent.
+- A season is saved as its list of moves. One is added exactly when it can be made, and was meant for that try at the season and that evening. Reading the list gives the season just as its last move left it.
+- Recording a finished season leaves its number's best as the higher of its total and the earlier best, and changes no other. An unfinished one changes nothing. The number that's offered is the lowest with no best, if there is one.
 
 The proofs stop at the page. No claim says what a view or a canvas draws, or what game.stet passes to the rules. The rule of the catch also takes each fish's place as it finds it, and shares some formulas with the code. So these are only tested.
 
@@ -51,6 +60,10 @@ The proofs stop at the page. No claim says what a view or a canvas draws, or wha
 - That seven recorded throws still catch the very same fish.
 - That the far shallows lie beyond the longest throw, and short of the shore that's drawn.
 - That an evening starts with its day's fish, short of the shallows, and that each supper can be caught in one throw, at three frame rates.
+- The cove's opening lengths, and each order's number of lines, counts, lengths and dish. Whole seasons of random hauls are compared with a plain model.
+- That the ordered schools' routes meet within reach every 24 seconds, and that a simple player catches all seven suppers of seasons 1, 2 and 3.
+- **That no reload or second tab wins back a throw, or scores a fish twice.** The moves are proved, but saving each one as it's made, and following another tab's, are only tested. So are dropping a damaged season, refusing a bad number, asking before a season is replaced, and when a best is saved.
+- That the board's points, the total and the results show what the rules worked out, and that a phone shows the evening's number and the total with all that a throw needs.
 - That the pointer, touch, keys and sliders set the throw that's made.
 - That after a throw from the Throw button, putting the haul away leaves the focus on that button, or on "Start again" in its place, and that a held Enter presses neither.
 - That a caught supper is saved as soon as it's in the net, with the throws that it took, even with two tabs playing, and the stars that this earns.
@@ -70,8 +83,18 @@ No test hears what speaker.stet makes of those requests. Its output has been mea
 - Changing the day scrolls back to the top, where the cove and the new order are.
 - Fish in the water are drawn larger than life. On the board they're to scale with the ordered length, whose line runs through every row. The scale is smaller on a small screen, where a kind that wasn't caught also goes last, so that the board opens on fish.
 
+For a season:
+
+- On the seventh evening the button says "See results", since there's no next evening. The total on the first screen includes the evening so far.
+- A throw or a haul that the browser won't save doesn't count, and the page says so, since a reload would undo it. So a season can't be played without storage, though the week can.
+- A tab can't tell whether another's net is still out, or was cut off. So after a fifth throw it offers "Next evening" at once, and pressing that leaves the other net with nothing. A net in a hidden tab waits. One that lands after another tab has filled the order still catches fish, which are released and cost their 10.
+- A reload goes back to what its own tab was playing, and a new tab to what was chosen last.
+- A save is damaged if it can't be read, or has a move that couldn't have been made. The page says that it was dropped. Bests are saved apart from it, and outlast it.
+- A browser has no lock on its storage, so if two tabs save within a few milliseconds, one's move can be lost. A browser that's killed can lose its last minute of saves.
+- Once all 9999 are finished, season 1 is offered.
+
 ## The code
 
-In site/src, the rules have no vars or views: fish, order, ledger, space, aim, windup, net, swimming, plan, week, evening, haul and progress. game.stet has the game's state, picture/ draws on the canvases, speaker.stet makes the sounds, and the other files are the parts of the page.
+In site/src, the rules have no vars or views: fish, order, ledger, space, aim, windup, net, swimming, plan, week, evening, haul and progress, and for a season, stock, kitchen, almanac, score, season, logbook and bests. game.stet has the game's state, saves.stet what the browser keeps of seasons, picture/ draws on the canvases, speaker.stet makes the sounds, and the other files are the parts of the page.
 
 Of Stet's parts it uses the look, icons, dialog, shortcuts and extra/data_table. It leaves out tabs, since arrowing along the days would abandon an evening; toasts, since the caption on the picture stays for as long as it's true; and tooltips, since all that a tip could say about a fish is in the full list.
