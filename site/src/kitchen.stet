@@ -45,6 +45,8 @@ pub fn draw_order(stock: Stock, kinds_wanted: Size, edit rng: Rng) -> Order {
   kinds.extend(Kind.all)
   rng.shuffle(edit kinds)
   var lines = kinds.filter_map(kind => line_for(stock, kind))
+
+  // Only sardines are ever passed over, so there's always another kind to take their place.
   prove lines.size >= kinds.count(kind => kind != :sardine)
   lines.truncate(kinds_wanted)
   Order(lines)

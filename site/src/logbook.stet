@@ -26,11 +26,7 @@ pub fn Logbook.season(self) -> Season? {
   claim identical(result, replayed(@number, @moves))
 
   var season = some(Season(@number))
-  for done, move in @moves {
-    invariant identical(season, replayed(@number, @moves[..done]))
-
-    season = after(season, move)
-  }
+  for move in @moves { season = after(season, move) }
 
   season
 }

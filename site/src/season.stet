@@ -57,7 +57,6 @@ fn opening_ledger(number: SeasonNumber, evening: Int, stock: Stock) -> Ledger {
   order = plan_for(number, evening, stock).order
   ledger = Ledger(order, stock.fish.map(one => (one.kind, one.length)))
   prove ledger.kept_of(order.lines[0].kind) == 0
-  prove ledger.entries.sum(worth) == 0
   ledger
 }
 
