@@ -28,6 +28,13 @@ Choose one by a whole number from 1 to 9999. You're offered the lowest that you 
 - **Points.** A kept fish earns its length, and a released one costs 10. A filled order earns 50, and 20 for each throw left. Only a finished season sets a best for its number.
 - **It's saved as you go,** and two tabs share it. A throw is spent once it leaves the hand, and catches nothing if you leave before its weights meet the bottom. A saved season that's damaged is dropped, without harm to the week's stars.
 
+### Sending one to a friend
+
+- **The address names the season that's on the screen,** as in `/?season=10`, and is `/` in the week. It carries the number alone, and changes without a load or a step for the Back button.
+- **Opening such an address starts that season,** just as typing its number does. So it asks before it replaces an unfinished season of another number. Anything else after the `?` is ignored.
+- **An address never starts the season that's under way afresh,** but goes back to it. Otherwise a reload or a second tab would win back its throws.
+- **An address with a bad number changes nothing that's saved.** The page opens as it would without it, puts the address right, and says "That address names no season." until you throw, or choose a day or a season.
+
 ## The rules, and what's proved
 
 These are proved, in the rules' files in site/src.
