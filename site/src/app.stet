@@ -1,5 +1,6 @@
 // One Throw of the Net: cast a weighted net from a pier, and catch the evening's supper.
 import widgets/dialog
+import ./address
 import ./board { Board }
 import ./calendar { Calendar }
 import ./census { Census }
