@@ -1,11 +1,13 @@
-import test_tabs { open_blank_tab }
-import ./playing { load_season, open_game, start_season }
+import test_tabs { css, wait }
+import ./playing {
+  load_season, lost_evenings, open_game, standing, start_season, start_throw,
+  throw_at_season_tens_mullet,
+}
 
 with test_tabs
 
 test "the address follows the screen, and adds no step for the Back button" {
-  tab = open_game()
-  tab.visit("/elsewhere")
+  tab = open_game(at: "/elsewhere")
   tab.visit("/")
   tab.type("Spin", "12")
   start_season(tab, "3")
@@ -32,4 +34,148 @@ test "the address follows a season that a new tab opens on, or that another repl
   expect [first.address(), second.address()] == ["/?season=9999", "/?season=9999"]
   second.store(:local, "season", "damaged")
   expect second.is_visible("Monday's supper") and second.address() == "/"
+}
+
+fn opening(number: Int) -> Text {
+  "Season {number}, evening 1 of 7; Total 0; 5 throws left; Swimming 43; Kept 0; Released 0"
+}
+
+test "an address starts its season, and carries nothing of what's then caught" {
+  set_time_limit(120s)
+  tab = open_game(at: "/?season=10")
+  expect standing(tab) == opening(10) and tab.is_visible("From the side, 1.6 m deep")
+  expect tab.texts(css(".supper :is(b, small)")) == ["3 mullet", "32 cm or longer"]
+  throw_at_season_tens_mullet(tab)
+  wait(6s)
+  expect tab.is_visible("220 points this evening")
+  tab.click("Next evening")
+  expect tab.texts(css(".supper :is(b, small)")) == ["3 bream", "25 cm or longer"]
+  expect tab.address() == "/?season=10"
+}
+
+test "the number is read as the field reads it, and the rest of the address is dropped" {
+  set_time_limit(120s)
+  (opened, number) = each(
+    ("/?season=9999", 9999),
+    ("/?season=007", 7),
+    ("/?from=mail&season=10", 10),
+    ("/?season=%2012%20&season=abc&evening=5#end", 12),
+  )
+  tab = open_game(at: "/elsewhere")
+  tab.visit(opened)
+  expect standing(tab) == opening(number) and tab.address() == "/?season={number}"
+  tab.back()
+  expect tab.address() == "/elsewhere"
+}
+
+test "a season has the same order, depth and catch by its address as when its number is typed" {
+  set_time_limit(120s)
+  number = each(3, 9999)
+  screens = [true, false].map(is_typed => {
+    tab = open_game(at: if is_typed { "/" } else { "/?season={number}" }, browser: "{is_typed}")
+    if is_typed { start_season(tab, "{number}") }
+    start_throw(tab, -10, 50, 58)
+    wait(6s)
+    expect tab.count(css(".rank li")) > 0
+    screen = tab.screen()
+    tab.close()
+    screen
+  })
+
+  expect screens[0] == screens[1]
+}
+
+test "the week keeps its stars, and an address with no season in it opens the week" {
+  tab = open_game()
+  tab.store(:local, "progress", `{"fewest_throws":{"monday":1}}`)
+  tab.visit("/?from=mail")
+  expect tab.is_visible("Tuesday's supper") and tab.address() == "/"
+  tab.visit("/?season=10")
+  expect standing(tab) == opening(10) and tab.is_visible("Monday, caught in 1 throw")
+}
+
+test "the address of the season that's under way wins back no throw, in any tab" {
+  set_time_limit(120s)
+  first = open_game(at: "/?season=10")
+  first.click("Throw")
+  before = first.stored(:local, "season")
+  first.reload()
+  second = open_game(at: "/?season=010")
+  second.click("Friday")
+  second.visit("/?season=10")
+  for tab in [first, second] {
+    expect standing(tab).starts_with("Season 10, evening 1 of 7; Total 0; 4 throws left")
+    expect tab.count(css("dialog")) == 0 and tab.stored(:local, "season") == before
+  }
+}
+
+test "an address asks before it replaces an unfinished season, and names the screen meanwhile" {
+  set_time_limit(120s)
+  (behind, shown) = each(("Season 3, evening 2 of 7", "/?season=3"), ("Monday's supper", "/"))
+  tab = open_game()
+  load_season(tab, 3, lost_evenings(1))
+  if shown == "/" { tab.click("Monday") }
+  before = tab.stored(:local, "season")
+  tab.visit("/?season=10")
+  expect tab.is_visible("Give up season 3?") and tab.address() == shown
+  expect tab.has_text(css("dialog"), "The address that you opened starts season 10.")
+  tab.click("Keep it")
+  expect tab.is_visible(behind) and tab.address() == shown
+  expect tab.count(css("dialog")) == 0 and tab.stored(:local, "season") == before
+  tab.visit("/?season=10")
+  tab.click("Give it up")
+  expect standing(tab) == opening(10) and tab.address() == "/?season=10"
+}
+
+test "a question that waits in one tab can't undo what another has played since" {
+  set_time_limit(120s)
+  first = open_game()
+  load_season(first, 3, [:throw])
+  second = open_game(at: "/?season=10")
+  start_season(first, "7")
+  first.click("Give it up")
+  expect second.is_visible("Give up season 7?")
+  first.visit("/?season=10")
+  first.click("Give it up")
+  first.click("Throw")
+  expect second.count(css("dialog")) == 0 and second.address() == "/?season=10"
+  expect standing(second).starts_with("Season 10, evening 1 of 7; Total 0; 4 throws left")
+}
+
+test "a finished season outlasts a reload, and then an address replaces it and keeps its best" {
+  set_time_limit(120s)
+  first = open_game()
+  load_season(first, 1, lost_evenings(7))
+  first.reload()
+  expect first.is_visible("See results") and first.address() == "/?season=1"
+  number = each(1, 10)
+  second = open_game(at: "/?season={number}")
+  expect standing(second) == opening(number) and second.value("Season number") == "2"
+}
+
+test "a second tab doesn't start a season again while its last net is out" {
+  first = open_game()
+  load_season(first, 1, lost_evenings(6) + [:throw, :throw, :throw, :throw])
+  first.click("Throw")
+  expect open_game(at: "/?season=1").is_visible("Season 1, evening 7 of 7")
+}
+
+test "an address that takes the place of a damaged season says that it was dropped" {
+  tab = open_game()
+  tab.store(:local, "season", "damaged")
+  tab.visit("/?season=10")
+  expect standing(tab) == opening(10)
+  expect tab.is_visible("The saved season was damaged, so it has been dropped.")
+  start_season(tab, "2")
+  tab.click("Give it up")
+  expect not tab.is_visible("The saved season was damaged, so it has been dropped.")
+}
+
+test "a season that's opened by its address still needs a browser that saves" {
+  tab = open_game()
+  tab.set_storage_full(true)
+  tab.visit("/?season=10")
+  tab.click("Throw")
+  expect tab.is_visible("This browser won't save, so the season can't go on.")
+  expect standing(tab) == opening(10) and tab.address() == "/?season=10"
 }

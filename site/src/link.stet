@@ -1,5 +1,6 @@
 // The address by which a season is sent to a friend.
 import ./almanac { SeasonNumber }
+import ./season { Season }
 
 // Keeps the present address's path, and puts the number alone after it. The week has no number.
 pub fn address_of(number: SeasonNumber?, present: Str) -> Href {
@@ -8,4 +9,19 @@ pub fn address_of(number: SeasonNumber?, present: Str) -> Href {
 
   // A path that starts with two slashes would be taken for another site.
   Href.on_this_site(path + ending) else address_of(number, "/")
+}
+
+// Whether an address that names this number goes back to the saved season, and starts none. A tab
+// that was already in the season opens its address again at every reload.
+pub fn leads_back(number: SeasonNumber, saved: Season?, was_in_season: Bool) -> Bool {
+  // It never leads to another season than the one that it names.
+  claim if result { saved?.number == number }
+
+  // No reload wins back a throw, and no second tab does while one is left or a net is out.
+  claim if saved is some(played) and played.number == number {
+    result == (was_in_season or not played.is_finished() or played.nets_out > 0)
+  }
+
+  season = saved else return false
+  season.number == number and (was_in_season or not season.is_settled())
 }

@@ -1,5 +1,6 @@
 // The part of the page where a season is chosen, or taken up again.
 import widgets/dialog
+import ./address
 import ./almanac { read_season_number }
 import ./game
 import ./saves
@@ -17,7 +18,7 @@ pub view Seasons() {
         <p>"{season_length} evenings in one cove"</p>
       }
     </header>
-    if saves.is_damaged {
+    if saves.is_damaged or address.has_dropped_damage {
       <p>"The saved season was damaged, so it has been dropped."</p>
     }
     if game.season is none and saves.season is some(season) {
@@ -36,12 +37,12 @@ pub view Seasons() {
 }
 
 // Returns true if there's nothing to lose, or the player is willing to lose it.
-fn may_replace() -> Bool {
+pub fn may_replace(reason: Str = "") -> Bool {
   season = saves.season else return true
   if season.is_finished() { return true }
   await dialog.confirm(
     "Give up season {season.number}?",
-    detail: "It's on evening {season.evening()}, and only a finished season sets a best.",
+    detail: "It's on evening {season.evening()}, and only a finished season sets a best. {reason}".trim(),
     accept: "Give it up",
     decline: "Keep it",
     is_destructive: true,
