@@ -74,16 +74,17 @@ aside { grid-area: aside; display: grid; gap: 1.1rem; align-content: start; padd
 .captions {
   position: absolute;
   inset: 0.75rem 0.75rem auto;
-  display: flex;
+  display: grid;
+  grid-template-columns: 1fr auto;
   gap: 0.5rem;
-  justify-content: space-between;
-  align-items: start;
+  place-items: start;
   pointer-events: none;
   user-select: none;
 }
 
 .captions p { margin: 0; padding: 0.35em 0.9em; border-radius: 1.1em; background: #10202ec0; font-size: clamp(0.7rem, 2vw, 0.95rem) }
 .captions .throws { color: var(--lamp); font-weight: 700; white-space: nowrap }
+.captions .refusal { grid-column: 1 / -1; background: #94422b; color: var(--cream); font-weight: 700 }
 
 @media (max-width: 900px), (max-aspect-ratio: 1) {
   main { grid-template: "masthead" "stage" "controls" "aside" / minmax(0, 1fr); height: auto }

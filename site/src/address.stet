@@ -10,6 +10,11 @@ import ./seasons { may_replace }
 // The season that the page was opened for, until it's on the screen or has been turned down.
 var named: SeasonNumber? = read_season_number(router.query("season") else "")
 
+// Whether the page was opened with a bad number, and the player has yet to throw or choose.
+pub var is_refused = router.query("season") is not none and @named is none
+
+pub fn forget_refusal() { @is_refused = false }
+
 // This is read before the tab records what it has opened on.
 var was_in_season = saves.was_in_season_here
 

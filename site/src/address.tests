@@ -1,10 +1,12 @@
-import test_tabs { css, wait }
+import test_tabs { BrowserTab, css, wait }
 import ./playing {
-  load_season, lost_evenings, open_game, standing, start_season, start_throw,
+  is_within, screen_of, load_season, lost_evenings, open_game, standing, start_season, start_throw,
   throw_at_season_tens_mullet,
 }
 
 with test_tabs
+
+const refusal = "That address names no season."
 
 test "the address follows the screen, and adds no step for the Back button" {
   tab = open_game(at: "/elsewhere")
@@ -89,7 +91,7 @@ test "the week keeps its stars, and an address with no season in it opens the we
   tab = open_game()
   tab.store(:local, "progress", `{"fewest_throws":{"monday":1}}`)
   tab.visit("/?from=mail")
-  expect tab.is_visible("Tuesday's supper") and tab.address() == "/"
+  expect tab.is_visible("Tuesday's supper") and tab.address() == "/" and not tab.is_visible(refusal)
   tab.visit("/?season=10")
   expect standing(tab) == opening(10) and tab.is_visible("Monday, caught in 1 throw")
 }
@@ -178,4 +180,65 @@ test "a season that's opened by its address still needs a browser that saves" {
   tab.click("Throw")
   expect tab.is_visible("This browser won't save, so the season can't go on.")
   expect standing(tab) == opening(10) and tab.address() == "/?season=10"
+}
+
+test "a bad number opens Monday and saves nothing, and a phone says so until a throw" {
+  set_time_limit(120s)
+  (width, height) = each((390, 800), (844, 390))
+  for i, ending in ["=0", "=10000", "=2.5", "=abc", "=", "", "=-3", "=%FF%"] {
+    tab = open_game(width: width, height: height, at: "/?season{ending}", browser: "{i}")
+    expect tab.is_visible("Monday's supper") and tab.address() == "/"
+    expect tab.stored_keys(:local).is_empty() and tab.is_visible(refusal)
+    captions = tab.bounding_boxes(css(".captions p"))
+    expect captions.size == 3 and not captions[..2].any(other => other.overlaps(captions[2]))
+    expect is_within(captions[2], screen_of(width, height))
+    expect is_within(captions[2], tab.bounding_box(css(".stage")))
+    tab.click("Throw")
+    expect not tab.is_visible(refusal)
+    tab.close()
+  }
+}
+
+fn all_saved(tab: BrowserTab) -> List<(Text, Text?)> {
+  tab.stored_keys(:local).sorted().map(name => (name, tab.stored(:local, name)))
+}
+
+test "a bad number opens what the tab would have, and changes nothing that's saved" {
+  set_time_limit(120s)
+  in_week = open_game()
+  in_week.store(:local, "progress", `{"fewest_throws":{"monday":1}}`)
+  in_season = open_game()
+  load_season(in_season, 3, [:throw])
+  before = all_saved(in_season)
+  for tab in [in_season, in_week] {
+    tab.visit("/?season=abc")
+    expect tab.is_visible(refusal) and all_saved(tab) == before
+  }
+
+  expect in_week.is_visible("Tuesday's supper") and in_week.address() == "/"
+  expect in_season.is_visible("4 throws left") and in_season.address() == "/?season=3"
+
+  // What another tab does is no answer to the message.
+  in_week.click("Back to season 3, evening 1")
+  start_season(in_week, "5")
+  in_week.click("Give it up")
+  in_week.click("Throw")
+  expect in_season.is_visible(refusal) and in_season.address() == "/?season=5"
+}
+
+test "the message about a bad number goes once a day or a season is chosen, and not before" {
+  set_time_limit(120s)
+  tab = open_game()
+  tab.store(:local, "season", `{"id":"test","number":3,"moves":[]}`)
+  tab.visit("/?season=0")
+  tab.click("Wide")
+  start_season(tab, "abc")
+  start_season(tab, "5")
+  tab.click("Keep it")
+  wait(10s)
+  expect tab.is_visible(refusal)
+  choice = each("Monday", "Friday", "Back to season 3, evening 1", "Start season")
+  tab.click(choice)
+  if choice == "Start season" { tab.click("Give it up") }
+  expect not tab.is_visible(refusal)
 }

@@ -1,4 +1,5 @@
 // The days of the week, each with the stars that its supper has earned.
+import ./address
 import ./game
 import ./progress { Throws, stars_for }
 import ./week { Day }
@@ -25,7 +26,10 @@ view DayButton(day: Day, best: Throws?) {
     class="plain"
     aria-label="{day.label}{outcome}"
     aria-pressed={is_open}
-    on.click={if not is_open { game.start(day) }}
+    on.click={
+      address.forget_refusal()
+      if not is_open { game.start(day) }
+    }
   >
     {day.label.first_bytes(3)}
     <span class="stars" class.earned={best is not none}>

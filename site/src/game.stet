@@ -1,5 +1,6 @@
 // The page's state, and the only code that changes it.
 import storage
+import ./address
 import ./aim { Aim }
 import ./almanac { SeasonNumber }
 import ./evening { Evening, throws_allowed }
@@ -57,6 +58,7 @@ pub fn choose_mesh(chosen: Mesh) { @mesh = chosen }
 pub fn throw() {
   @windup = none
   if not @evening.can_throw() { return }
+  address.forget_refusal()
   @evening.throw(@aim, @mesh)
   @own_throw = @evening.throws
   save_move(:throw)
@@ -95,6 +97,7 @@ pub fn start(chosen: Day) {
 }
 
 pub fn start_season(number: SeasonNumber) {
+  address.forget_refusal()
   saves.begin(number)
   resume_season()
 }

@@ -1,6 +1,7 @@
 // What the browser keeps of seasons. Every tab reads and writes the same logbook.
 import page
 import storage
+import ./address
 import ./almanac { SeasonNumber }
 import ./bests { Bests }
 import ./game
@@ -32,10 +33,12 @@ pub live bests = @saved_bests.value.counting(@season)
 pub var is_stuck = false
 
 task remember_mode {
-  restart on game.bookmark
+  restart on game.bookmark, address.is_refused
 
   @is_in_season_here.set(game.bookmark is not none)
-  @is_in_season_lately.set(game.bookmark is not none)
+
+  // An address with a bad number changes nothing that's saved, even what a new tab opens on.
+  if not address.is_refused { @is_in_season_lately.set(game.bookmark is not none) }
 }
 
 fn save_best() {

@@ -25,6 +25,7 @@ pub view Seasons() {
       <button
         class="resume"
         on.click={
+          address.forget_refusal()
           game.resume_season()
           Window.focus("next-move")
         }

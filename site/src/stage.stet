@@ -1,5 +1,6 @@
 // The canvas that shows the cove, and the loop that keeps it moving.
 import browser
+import ./address
 import ./evening { throws_allowed }
 import ./game
 import ./picture/camera
@@ -86,6 +87,7 @@ pub view Stage() {
       if not game.is_over {
         <p class="throws">"{left.with_noun("throw", "throws")} left"</p>
       }
+      if address.is_refused { <p class="refusal" role="alert">"That address names no season."</p> }
     </div>
   </div>
 }
