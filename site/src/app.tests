@@ -93,6 +93,7 @@ test "the help promises supper in one throw only for the week, and explains the 
     "a released one costs 10.",
     "A filled order earns 50, and 20 for each throw left.",
     "no evening can be replayed",
+    "A season can be shared by its address.",
   ] {
     expect tab.has_text(css("dialog"), words)
   }

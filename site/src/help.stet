@@ -45,6 +45,9 @@ pub view Help() {
           "It's saved as you go, and no evening can be replayed. "
           "A throw is spent once it leaves your hand, and catches nothing if you leave before its weights meet the bottom."
         </p>
+        <p>
+          "A season can be shared by its address. Send it to a friend, and they fish the same cove, with none of your catches or points."
+        </p>
         <h3>"Keys"</h3>
         <shortcuts.Sheet commands={keys.commands}/>
       </div>
