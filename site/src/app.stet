@@ -9,13 +9,17 @@ import ./game
 import ./help { Help }
 import ./keys
 import ./results { Results }
-import ./seasons { Seasons }
+import ./saves
+import ./seasons { Seasons, may_replace }
 import ./sound { MuteButton }
 import ./speaker { BrowserSpeaker, Speaker }
 import ./stage { Stage }
 import ./supper { Supper }
 
 with Speaker = BrowserSpeaker {}
+
+// Neither the field nor an address starts a season without asking whether the saved one may go.
+claim before saves.begin(_) { may_replace returned true }
 
 view Page() {
   // On a phone the days are a long way down, out of sight of the cove or of the order.

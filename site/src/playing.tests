@@ -7,7 +7,12 @@ import ./logbook { Logbook }
 import ./season { Move }
 import ./stock { Stock }
 
-pub fn open_game(width: Int = 1280, height: Int = 800, at: Str = "/", browser: Str = "tab") -> BrowserTab {
+pub fn open_game(
+  width: Int = 1280,
+  height: Int = 800,
+  at: Str = "/",
+  browser: Str = "tab",
+) -> BrowserTab {
   tab = open_blank_tab(browser: browser)
   tab.resize(width, height)
   tab.add_touch_screen()

@@ -87,7 +87,9 @@ pub view Stage() {
       if not game.is_over {
         <p class="throws">"{left.with_noun("throw", "throws")} left"</p>
       }
-      if address.is_refused { <p class="refusal" role="alert">"That address names no season."</p> }
+      if address.is_refused {
+        <p class="refusal" role="alert">"That address names no season."</p>
+      }
     </div>
   </div>
 }
