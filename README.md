@@ -59,8 +59,10 @@ These are proved of a season, whatever its number and whatever is caught.
 - No move takes back a throw or an evening, or changes a fish that has been landed that evening. Each haul needs a throw of its own. The next evening comes only once the order is filled or five throws are spent.
 - A season is saved as its list of moves. One is added exactly when it can be made, and was meant for that try at the season and that evening. Reading the list gives the season just as its last move left it.
 - Recording a finished season leaves its number's best as the higher of its total and the earlier best, and changes no other. An unfinished one changes nothing. The number that's offered is the lowest with no best, if there is one.
+- An address counts as going back to the saved season exactly when it has that season's number, and the season is unfinished, or has a net out, or the tab was already in a season. Reading the address, knowing what the tab was in, and acting on the answer are only tested.
+- Nothing on the page starts a season until the check on replacing the saved one has said yes. That this check asks the player about an unfinished one is only tested.
 
-The proofs stop at the page. No claim says what a view or a canvas draws, or what game.stet passes to the rules. The rule of the catch also takes each fish's place as it finds it, and shares some formulas with the code. So these are only tested.
+Apart from that last one, the proofs stop at the page. No claim says what a view or a canvas draws, or what game.stet passes to the rules. The rule of the catch also takes each fish's place as it finds it, and shares some formulas with the code. So these are only tested.
 
 - The formulas for the throw's bearing and time in the air, how far it opens, how fast it sinks and closes, and the distance between two places. Also the number of throws and each mesh's limit, which the claims take from the code.
 - How fish school, bolt and dive. That includes their staying between the surface and the sand, and never jumping from place to place. One that's too big for the mesh stays under the net's roof, and crosses the ring only below the weights.
@@ -70,6 +72,9 @@ The proofs stop at the page. No claim says what a view or a canvas draws, or wha
 - The cove's opening lengths, and each order's number of lines, counts, lengths and dish. Whole seasons of random hauls are compared with a plain model.
 - That the ordered schools' routes meet within reach every 24 seconds, and that a simple player catches all seven suppers of seasons 1, 2 and 3.
 - **That no reload or second tab wins back a throw, or scores a fish twice.** The moves are proved, but saving each one as it's made, and following another tab's, are only tested. So are dropping a damaged season, refusing a bad number, asking before a season is replaced, and when a best is saved.
+- **That the address names the season that's on the screen, and none in the week,** and adds no step for the Back button.
+- **That a season is the same by its address as when its number is typed.** Both start it by the same code, and one throw's catch and the screen are compared for two numbers.
+- **That an address with a bad number changes nothing that's saved,** and that a phone shows its message until a throw or a choice.
 - That the board's points, the total and the results show what the rules worked out, and that a phone shows the evening's number and the total with all that a throw needs.
 - That the pointer, touch, keys and sliders set the throw that's made.
 - That after a throw from the Throw button, putting the haul away leaves the focus on that button, or on "Start again" in its place, and that a held Enter presses neither.
@@ -95,13 +100,21 @@ For a season:
 - On the seventh evening the button says "See results", since there's no next evening. The total on the first screen includes the evening so far.
 - A throw or a haul that the browser won't save doesn't count, and the page says so, since a reload would undo it. So a season can't be played without storage, though the week can.
 - A tab can't tell whether another's net is still out, or was cut off. So after a fifth throw it offers "Next evening" at once, and pressing that leaves the other net with nothing. A net in a hidden tab waits. One that lands after another tab has filled the order still catches fish, which are released and cost their 10.
-- A reload goes back to what its own tab was playing, and a new tab to what was chosen last.
+- A reload goes back to what its own tab was playing, and a new tab to what was chosen last, unless its address names a season.
 - A save is damaged if it can't be read, or has a move that couldn't have been made. The page says that it was dropped. Bests are saved apart from it, and outlast it.
 - A browser has no lock on its storage, so if two tabs save within a few milliseconds, one's move can be lost. A browser that's killed can lose its last minute of saves.
 - Once all 9999 are finished, season 1 is offered.
 
+For an address:
+
+- A finished season outlasts a reload. Its address starts it again, as typing its number would, in a tab that wasn't in it. Its best is kept.
+- While the page asks about replacing a season, and after "Keep it", the screen and the address are as they'd have been without the number. If another tab changes the saved season meanwhile, the question follows it.
+- An address starts its season in place of a damaged one, and the page still says that one was dropped.
+- The first `season` counts, and one with no `=` is empty. All else after the path is taken off the address, in the week too.
+- A click on the day that's already open counts as choosing it, and puts away the message about a bad number. Another tab's moves don't.
+
 ## The code
 
-In site/src, the rules have no vars or views: fish, order, ledger, space, aim, windup, net, swimming, plan, week, evening, haul and progress, and for a season, stock, kitchen, almanac, score, season, logbook and bests. game.stet has the game's state, saves.stet what the browser keeps of seasons, picture/ draws on the canvases, speaker.stet makes the sounds, and the other files are the parts of the page.
+In site/src, the rules have no vars or views: fish, order, ledger, space, aim, windup, net, swimming, plan, week, evening, haul and progress, and for a season, stock, kitchen, almanac, score, season, logbook, bests and link. game.stet has the game's state, saves.stet what the browser keeps of seasons, address.stet reads and writes the page's address, picture/ draws on the canvases, speaker.stet makes the sounds, and the other files are the parts of the page.
 
-Of Stet's parts it uses the look, icons, dialog, shortcuts and extra/data_table. It leaves out tabs, since arrowing along the days would abandon an evening; toasts, since the caption on the picture stays for as long as it's true; and tooltips, since all that a tip could say about a fish is in the full list.
+Of Stet's parts it uses the look, icons, dialog, shortcuts and extra/data_table. It leaves out tabs, since arrowing along the days would abandon an evening; toasts, since a caption on the picture, such as the one about a bad address, stays for as long as it's true; and tooltips, since all that a tip could say about a fish is in the full list.
