@@ -45,7 +45,7 @@ These are proved, in the rules' files in site/src.
 - No fish is kept that's too short, wasn't ordered, or is over the order's count. None is released while the order still needs it, or while a shorter one of its kind is kept from the same haul. No order names a kind twice.
 - A throw is taken exactly when the net is in hand, the order isn't filled, and fewer than five have been taken. It counts as one. (A season also has to save it, as below.)
 - A haul is just the fish that left the water as the weights met the bottom, and it stays the same until it's put away. It's sorted into kinds, with each fish there once, longest first, and rightly called kept, short or spare.
-- The counts of escapes take in each fish that was inside the ring at the splash and wasn't caught, once, and no other.
+- Each fish that was inside the ring at the splash and wasn't caught counts as one escape, and no other fish does. If another tab plays while the net is out, the escapes are only tested, and a fish that it lands isn't one.
 - **An escape is told by the way that the fish went.** One that ends outside the ring "dived out under the weights" if it was below them when it last left, whatever its size. Any other that fits the mesh "slipped through the mesh", even if it's still inside the ring. One that's too big for the mesh is never counted as slipping through. That it really can't is only tested.
 - Recording a result leaves the day's best as the fewer of that result and its earlier best, and changes no other day. A saved number below one counts as no result.
 - If the fish start short of the far shallows, 15 m out, none ever swims beyond them.
@@ -53,16 +53,23 @@ These are proved, in the rules' files in site/src.
 
 These are proved of a season, whatever its number and whatever is caught.
 
-- **Every order can be filled from fish that are swimming as its evening starts, and that some mesh holds.** That's about there being enough such fish, and not about the throws that it takes. Only sardines are ever passed over, and no order is short of lines for it. The depth is from 1.6 to 2.6 m.
+- **Every order can be filled from fish that are swimming as its evening starts, and that some mesh holds.** That's about there being enough such fish, and not about the throws that it takes. Only sardines are ever passed over, and another kind takes their place. The depth is from 1.6 to 2.6 m.
 - **Every evening lists 43 fish, each number once, and a kept fish's number never comes back.** Each fish comes through the night as described above.
-- **The total is exactly what the season's fish and throws earned.** An evening's points are the sum of its fish, and of the order and the throws left once it's filled. They're carried over unchanged, and neither a throw nor a night adds any.
+- **The total is exactly what the season's fish and throws earned.** An evening's points come from its fish, and from the order and the throws left once that's filled. They're carried over unchanged, and neither a throw nor a night adds any. How the board and the results break them down is only tested.
 - No move takes back a throw or an evening, or changes a fish that has been landed that evening. Each haul needs a throw of its own. The next evening comes only once the order is filled or five throws are spent.
-- A season is saved as its list of moves. One is added exactly when it can be made, and was meant for that try at the season and that evening. Reading the list gives the season just as its last move left it.
+- A season is saved as its list of moves: throws, hauls and nights. Reading the list gives the season just as its last move left it, and a move that's refused changes nothing.
 - Recording a finished season leaves its number's best as the higher of its total and the earlier best, and changes no other. An unfinished one changes nothing. The number that's offered is the lowest with no best, if there is one.
-- An address counts as going back to the saved season exactly when it has that season's number, and the season is unfinished, or has a net out, or the tab was already in a season. Reading the address, knowing what the tab was in, and acting on the answer are only tested.
-- Nothing on the page starts a season until the check on replacing the saved one has said yes. That this check asks the player about an unfinished one is only tested.
+- An address with the saved season's number goes back to that season if it's unfinished, if a net is out, or if the tab was already in a season. No other address does. Only this decision is proved. Reading the address, knowing what the tab was in, and acting on the decision are only tested.
+- The page never starts a season without first checking whether the saved one may be replaced. That the check asks you about an unfinished season is only tested. It isn't proved that the season you agree to give up is the one that's replaced.
 
-Apart from that last one, the proofs stop at the page. No claim says what a view or a canvas draws, or what game.stet passes to the rules. The rule of the catch also takes each fish's place as it finds it, and shares some formulas with the code. So these are only tested.
+The season's rules rest on four things that are only tested.
+
+- That a season counts as finished only once its seventh evening is over. Bests, addresses and the question about replacing all go by that.
+- That a season's haul is the fish that the net caught, and that the longest are kept, as in the week. The total is proved for whatever is listed as kept and released.
+- That each move that the rules allow is accepted, unless it comes late, from a tab that's still on an earlier evening or on a season that has been replaced.
+- That the evening you play has the saved season's fish and throws left.
+
+Apart from the check before a season starts, the proofs cover the rules and not the page. No claim says what a view or a canvas draws, or what game.stet passes to the rules. The rule of the catch also takes each fish's place as it finds it, and shares some formulas with the code. So these are only tested.
 
 - The formulas for the throw's bearing and time in the air, how far it opens, how fast it sinks and closes, and the distance between two places. Also the number of throws and each mesh's limit, which the claims take from the code.
 - How fish school, bolt and dive. That includes their staying between the surface and the sand, and never jumping from place to place. One that's too big for the mesh stays under the net's roof, and crosses the ring only below the weights.
