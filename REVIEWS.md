@@ -31,3 +31,31 @@ I saw each of these. README.md allows them, but they could hurt a player.
 - **Should a second tab offer "Next evening" while the fifth net is still out?** It says "supper is short" before that's known, and pressing the button leaves the net with nothing. Likewise, opening another season's address while the last net of evening 7 is out replaces the season unasked, and records its best without that haul.
 - **Should a new season start while the last one's best can't be saved?** With storage nearly full, I finished season 1, started season 2 and reloaded. Season 1's best was gone. The page had only said "Your changes couldn't be saved on this device."
 - **Does it matter that a saved haul is taken on trust?** A save edited by hand to land all 43 fish in one throw is accepted, even the sardines that no mesh holds. So a friend's total can be forged.
+
+## 2027-01-09, at 5ed2650
+
+This second review looked where the first didn't, and didn't retry its three bugs. In Chromium, on the built site, I tried the mouse, touch gestures and keys, one dialog over another, sorting the list, twelve screens from 320 to 2560 wide, larger fonts, high contrast, six frame rates, a long sitting, damaged bests and stars, and a killed browser. About 5,600 random clicks, holds, keys, waits and reloads, on three screens, raised no error and left the address, the lists and the throws left in agreement. In a scratch test of 5,839 throws, no fish jumped, left the water or passed through a mesh that holds it. No proved rule failed.
+
+### Bugs, worst first
+
+**1. With a larger font, the Throw button is buried under the week, and a click on it leaves the season.**
+- Input: set Chromium's font size to "Very large" (24 px), and leave the zoom at 100%. In a window of 1280 by 720, open `/?season=10`, and click the middle of the Throw button.
+- Right answer: the button can be seen, and the click throws. At the usual font size it does.
+- What it did: the button lay behind Tue, Wed and Thu, with its label hidden, and no point that I tried on it took a click. The click opened Wednesday. The wide mesh was half covered too.
+- "Next evening" has the same place. At 1366 by 650, after "Back to the pier", a click on its middle did nothing.
+- Throw was also wholly covered at 1152, 1200 and 1366 wide, and mostly at 1440. With the "Large" font (20 px), it was mostly covered at 1152 and 1200.
+
+**2. A new tab doesn't always open on what was chosen last.** This one does little harm.
+- Input: with nothing saved, open `/` in tabs A and B. In B, start season 3. In A, click Friday. Open `/` in a new tab.
+- Right answer: the week. README.md says that a new tab goes "to what was chosen last".
+- What it did: it opened season 3.
+- The other way round: reload A in place of clicking Friday. The new tab then opens Monday, though season 3 was the last thing chosen.
+
+### For the owner to decide
+
+I saw each of these. Nothing rules them out, but they could hurt a player.
+
+- **Should a swipe or a pinch on the cove spend a season's throw?** At 390 by 800, the cove is over two fifths of the first screen, and the rest of the page is below it. An upward swipe of 0.4 seconds on it didn't scroll, but threw a bunched net 12 m. A pinch to zoom threw too. One such swipe cost 10 points as well, and a season has no replays.
+- **Is it acceptable that a killed browser wins back throws?** README.md names this gap. I made four throws in season 10, over about 25 seconds, and killed Chromium. It reopened with 5 throws left, where it had had 1. I also saw its other gap, where two tabs that throw in the same instant spend one throw, but it took a script to time that.
+- **Should damaged stars or bests go without a word?** With one bad entry in the saved stars, the page showed "0 of 7 suppers caught", though Monday's entry was sound. With the saved bests cut short, the next finished season started a new list. Neither gave a message, as a damaged season does. I made the damage by hand.
+- **Should the board say that its figures are points?** After a first throw that kept 5 fish and left 4 throws, it read "Fish kept 115" and "Throws left 0". The word "points" isn't shown on it, so a player could take the evening to be over.
