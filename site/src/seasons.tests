@@ -71,3 +71,19 @@ test "replacing an unfinished season asks first, even from the week" {
   expect standing(tab).starts_with("Season 9999, evening 1 of 7; Total 0; 5 throws left")
   expect tab.is_focused("Throw") and tab.value("Season number") == "1"
 }
+
+test "a question about a typed number names the season that another tab has started since" {
+  set_time_limit(120s)
+  first = open_game(at: "/?season=3")
+  start_season(first, "5")
+  second = open_game(at: "/?season=7")
+  second.click("Give it up")
+  second.click("Throw")
+  expect first.texts(css("dialog h2")) == ["Give up season 7?"]
+  (answer, number, left) = each(("Keep it", 7, 4), ("Give it up", 5, 5))
+  first.click(answer)
+  for tab in [first, second] {
+    expect standing(tab).starts_with("Season {number}, evening 1 of 7; Total 0; {left} throws left")
+    expect tab.count(css("dialog")) == 0
+  }
+}
