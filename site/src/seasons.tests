@@ -1,6 +1,11 @@
-import test_tabs { css, role, wait }
+import json
+import test_tabs { BrowserTab, css, role, wait }
+import ./almanac { SeasonNumber }
+import ./logbook { Logbook }
+import ./season { Move }
 import ./playing {
-  load_season, open_game, opening_ids, standing, start_season, throw_at_season_tens_mullet,
+  load_season, lost_evenings, open_game, opening_ids, standing, start_season,
+  throw_at_season_tens_mullet,
 }
 
 with test_tabs
@@ -86,4 +91,67 @@ test "a question about a typed number names the season that another tab has star
     expect standing(tab).starts_with("Season {number}, evening 1 of 7; Total 0; {left} throws left")
     expect tab.count(css("dialog")) == 0
   }
+}
+
+// What another tab saves. A tab that's frozen, or behind the Back button, doesn't hear of it.
+type Stage = opening | later | finished
+type OtherNumber = SeasonNumber where it == 1 or it == 3 or it == 7
+data Elsewhere { number: OtherNumber, stage: Stage, is_heard: Bool }
+type Meanwhile = List<Elsewhere> where 1 <= it.size <= 3
+
+fn save_elsewhere(tab: BrowserTab, id: Str, other: Elsewhere) {
+  moves = match other.stage {
+    :opening => [Move.throw]
+    :later => lost_evenings(2)
+    :finished => lost_evenings(7)[..41]
+  }
+
+  book = Logbook { id, number: other.number, moves }
+  tab.store(:local, "season", json.encode(book), is_heard: other.is_heard)
+}
+
+fn saved_number(tab: BrowserTab) -> Int {
+  json.decode<Logbook>(tab.stored(:local, "season") else "").number
+}
+
+fn expect_only_the_named_season_goes(is_typed: Bool, meanwhile: [Elsewhere]) {
+  tab = open_game(at: "/?season=3")
+  if is_typed { start_season(tab, "5") } else { tab.visit("/?season=5") }
+  for i, other in meanwhile {
+    save_elsewhere(tab, "{i}", other)
+    if other.is_heard {
+      expect tab.texts(css("dialog h2")) == ["Give up season {other.number}?"]
+    }
+  }
+
+  // A question that was out of date replaces nothing, and is asked again.
+  (number, before) = (saved_number(tab), tab.stored(:local, "season"))
+  if meanwhile.last()?.is_heard == false {
+    tab.click("Give it up")
+    expect tab.stored(:local, "season") == before
+    wait(1s)
+  }
+
+  expect tab.texts(css("dialog h2")) == ["Give up season {number}?"]
+  tab.click("Give it up")
+  expect saved_number(tab) == 5 and tab.count(css("dialog")) == 0
+}
+
+test "only the season that the question names is given up, whatever another tab saves" {
+  set_time_limit(120s)
+  other = Elsewhere { number: 7, stage: each(:opening, :finished), is_heard: each(true, false) }
+  expect_only_the_named_season_goes(each(true, false), [other])
+}
+
+test "that holds through several saves, of any season" (is_typed: Bool, meanwhile: Meanwhile) {
+  set_time_limit(120s)
+  expect_only_the_named_season_goes(is_typed, meanwhile)
+}
+
+test "a tab that hasn't heard of an unfinished season still asks before it replaces it" {
+  tab = open_game()
+  if each(true, false) { load_season(tab, 3, lost_evenings(7)) }
+  save_elsewhere(tab, "other", Elsewhere { number: 7, stage: :opening, is_heard: false })
+  start_season(tab, "5")
+  expect saved_number(tab) == 7 and tab.texts(css("dialog h2")) == ["Give up season 7?"]
 }
