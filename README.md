@@ -26,6 +26,7 @@ Choose one by a whole number from 1 to 9999. You're offered the lowest that you 
 - **Overnight,** a kept fish is gone for good, and a young one of its kind arrives, at the kind's shortest length and with the next unused number. A released fish swims again, but hasn't grown. The others grow 2 cm, up to their kind's longest.
 - **Orders** name one kind on evenings 1 and 2, two on 3 to 5, and three on 6 and 7. A line asks for 4 sardines, 3 bream, 3 mullet, 2 flounder or 2 bass. Its length is that of the fish at twice that count, longest first, but never under 12 cm. A kind with too few such fish is passed over. The ordered schools meet within reach every 24 seconds.
 - **Points.** A kept fish earns its length, and a released one costs 10. A filled order earns 50, and 20 for each throw left. Only a finished season sets a best for its number.
+- **"Give it up" only ever replaces the season that its question names.** If another tab replaces the saved season while the question waits, it names the one that's now saved.
 - **It's saved as you go,** and two tabs share it. A throw is spent once it leaves the hand, and catches nothing if you leave before its weights meet the bottom. A saved season that's damaged is dropped, without harm to the week's stars.
 
 ### Sending one to a friend
@@ -60,7 +61,7 @@ These are proved of a season, whatever its number and whatever is caught.
 - A season is saved as its list of moves: throws, hauls and nights. Reading the list gives the season just as its last move left it, and a move that's refused changes nothing.
 - Recording a finished season leaves its number's best as the higher of its total and the earlier best, and changes no other. An unfinished one changes nothing. The number that's offered is the lowest with no best, if there is one.
 - An address with the saved season's number goes back to that season if it's unfinished, if a net is out, or if the tab was already in a season. No other address does. Only this decision is proved. Reading the address, knowing what the tab was in, and acting on the decision are only tested.
-- The page never starts a season without first checking whether the saved one may be replaced. That the check asks you about an unfinished season is only tested. It isn't proved that the season you agree to give up is the one that's replaced.
+- The page never starts a season without first checking whether the one that it means to replace may go. That the check asks you about an unfinished season, by its number, is only tested. So is starting nothing if another season has been saved in its place.
 
 The season's rules rest on four things that are only tested.
 
@@ -107,6 +108,7 @@ For a season:
 - On the seventh evening the button says "See results", since there's no next evening. The total on the first screen includes the evening so far.
 - A throw or a haul that the browser won't save doesn't count, and the page says so, since a reload would undo it. So a season can't be played without storage, though the week can.
 - A tab can't tell whether another's net is still out, or was cut off. So after a fifth throw it offers "Next evening" at once, and pressing that leaves the other net with nothing. A net in a hidden tab waits. One that lands after another tab has filled the order still catches fish, which are released and cost their 10.
+- Once the question about replacing a season is open, it names whichever season another tab saves, even a finished one. If none is left to lose, the new one starts. A tab that slept through the change replaces nothing when you answer, and asks again.
 - A reload goes back to what its own tab was playing, and a new tab to what was chosen last, unless its address names a season.
 - A save is damaged if it can't be read, or has a move that couldn't have been made. The page says that it was dropped. Bests are saved apart from it, and outlast it.
 - A browser has no lock on its storage, so if two tabs save within a few milliseconds, one's move can be lost. A browser that's killed can lose its last minute of saves.
@@ -122,6 +124,6 @@ For an address:
 
 ## The code
 
-In site/src, the rules have no vars or views: fish, order, ledger, space, aim, windup, net, swimming, plan, week, evening, haul and progress, and for a season, stock, kitchen, almanac, score, season, logbook, bests and link. game.stet has the game's state, saves.stet what the browser keeps of seasons, address.stet reads and writes the page's address, picture/ draws on the canvases, speaker.stet makes the sounds, and the other files are the parts of the page.
+In site/src, the rules have no vars or views: fish, order, ledger, space, aim, windup, net, swimming, plan, week, evening, haul and progress, and for a season, stock, kitchen, almanac, score, season, logbook, bests and link. game.stet has the game's state, saves.stet what the browser keeps of seasons, address.stet reads and writes the page's address, request.stet starts the season that's typed or opened, picture/ draws on the canvases, speaker.stet makes the sounds, and the other files are the parts of the page.
 
 Of Stet's parts it uses the look, icons, dialog, shortcuts and extra/data_table. It leaves out tabs, since arrowing along the days would abandon an evening; toasts, since a caption on the picture, such as the one about a bad address, stays for as long as it's true; and tooltips, since all that a tip could say about a fish is in the full list.

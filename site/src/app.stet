@@ -8,9 +8,10 @@ import ./controls { Controls }
 import ./game
 import ./help { Help }
 import ./keys
+import ./request
 import ./results { Results }
 import ./saves
-import ./seasons { Seasons, may_replace }
+import ./seasons { Seasons }
 import ./sound { MuteButton }
 import ./speaker { BrowserSpeaker, Speaker }
 import ./stage { Stage }
@@ -18,8 +19,8 @@ import ./supper { Supper }
 
 with Speaker = BrowserSpeaker {}
 
-// Neither the field nor an address starts a season without asking whether the saved one may go.
-claim before saves.begin(_) { may_replace returned true }
+// No season is started without asking whether the very one that it's to replace may go.
+claim before saves.begin(_, replaced) { request.may_replace(replaced) returned true }
 
 view Page() {
   // On a phone the days are a long way down, out of sight of the cove or of the order.

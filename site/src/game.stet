@@ -96,10 +96,12 @@ pub fn start(chosen: Day) {
   @evening = Evening(chosen.plan())
 }
 
-pub fn start_season(number: SeasonNumber) {
+// Returns false, and starts nothing, if the season to be replaced is no longer the saved one.
+pub fn start_season(number: SeasonNumber, replaced: Bookmark?) -> Bool {
+  if not saves.begin(number, replaced) { return false }
   address.forget_refusal()
-  saves.begin(number)
   resume_season()
+  true
 }
 
 // Any net that's out is left behind. With no season to go to, this goes back to the week.

@@ -9,7 +9,7 @@ pub data Logbook { id: Text, number: SeasonNumber, moves: List<Move> }
 pub Logbook is Json
 
 // The evening that a tab is showing, which another tab may since have left or replaced.
-pub data Bookmark { id: Text, evening: Int }
+pub data Bookmark { id: Text, number: SeasonNumber, evening: Int }
 
 fn after(take before: Season?, move: Move) -> Season? {
   var season = try before
@@ -32,7 +32,7 @@ pub fn Logbook.season(self) -> Season? {
 }
 
 pub fn Logbook.bookmark(self) -> Bookmark? {
-  Bookmark { id: @id, evening: (try @season()).evening() }
+  Bookmark { id: @id, number: @number, evening: (try @season()).evening() }
 }
 
 // Returns false, and changes nothing, if the move can't be made or was meant for another evening.

@@ -1,6 +1,6 @@
 fn book(moves: List<Move>) -> Logbook { Logbook { id: "first", number: 1, moves } }
 
-const first_evening = Bookmark { id: "first", evening: 1 }
+const first_evening = Bookmark { id: "first", number: 1, evening: 1 }
 
 fn five_lost_throws() -> List<Move> { List.filled(5, Move.throw) }
 
@@ -20,13 +20,13 @@ test "a move that was meant for an earlier evening, or for another try at the nu
   expect not later.add(first_evening, :land([3])) and not later.add(first_evening, :throw)
   var other = Logbook { ..book([:throw]), id: "second" }
   expect not other.add(first_evening, :land([3]))
-  expect other.add(Bookmark { id: "second", evening: 1 }, :land([3]))
+  expect other.add(Bookmark { id: "second", number: 1, evening: 1 }, :land([3]))
 }
 
 test "when two tabs both press Next evening, only one evening passes" {
   var shared = book(five_lost_throws())
   expect shared.add(first_evening, :move_on) and not shared.add(first_evening, :move_on)
-  expect shared.bookmark() == Bookmark { id: "first", evening: 2 }
+  expect shared.bookmark() == Bookmark { id: "first", number: 1, evening: 2 }
 }
 
 test "a book that's saved and read after every move keeps up with the season" (
@@ -38,7 +38,8 @@ test "a book that's saved and read after every move keeps up with the season" (
   for choice in choices {
     move = [Move.throw, :throw, :land([Int(choice) % 45, Int(choice) / 6]), :move_on][choice % 4]
     var saved = json.decode<Logbook>(text)
-    expect saved.add(Bookmark { id: "first", evening: season.evening() }, move) == season.play(move)
+    expect saved.add(Bookmark { id: "first", number, evening: season.evening() }, move)
+      == season.play(move)
     expect saved.season() == season
     text = json.encode(saved)
   }

@@ -46,10 +46,15 @@ fn save_best() {
   if played.is_finished() { @saved_bests.change(it => it.record(played)) }
 }
 
-pub fn begin(number: SeasonNumber) {
+// Returns false, and saves nothing, unless the newest saved season is the one to be replaced.
+pub fn begin(number: SeasonNumber, replaced: Bookmark?) -> Bool {
+  // A tab that was frozen, or behind the Back button, may have missed another's save.
+  @book.read_again()
+  if @bookmark != replaced { return false }
   save_best()
   @book.set(Logbook { id: page.uuid(), number, moves: [] })
   @is_stuck = @book.has_failed
+  true
 }
 
 // Returns false if the newest saved season has no place for the move, or it can't be saved. A

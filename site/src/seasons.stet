@@ -1,8 +1,8 @@
 // The part of the page where a season is chosen, or taken up again.
-import widgets/dialog
 import ./address
 import ./almanac { read_season_number }
 import ./game
+import ./request
 import ./saves
 import ./season { season_length }
 
@@ -18,7 +18,7 @@ pub view Seasons() {
         <p>"{season_length} evenings in one cove"</p>
       }
     </header>
-    if saves.is_damaged or address.has_dropped_damage {
+    if saves.is_damaged or request.has_dropped_damage {
       <p>"The saved season was damaged, so it has been dropped."</p>
     }
     if game.season is none and saves.season is some(season) {
@@ -33,21 +33,8 @@ pub view Seasons() {
         "Back to season {season.number}, evening {season.evening()}"
       </button>
     }
-    <Chooser key={@offered} offered={@offered}/>
+    <Chooser key={(@offered, request.typed_starts)} offered={@offered}/>
   </section>
-}
-
-// Returns true if there's nothing to lose, or the player is willing to lose it.
-pub fn may_replace(reason: Str = "") -> Bool {
-  season = saves.season else return true
-  if season.is_finished() { return true }
-  await dialog.confirm(
-    "Give up season {season.number}?",
-    detail: "It's on evening {season.evening()}, and only a finished season sets a best. {reason}".trim(),
-    accept: "Give it up",
-    decline: "Keep it",
-    is_destructive: true,
-  )
 }
 
 view Chooser(offered: Int) {
@@ -57,14 +44,10 @@ view Chooser(offered: Int) {
   fn start() {
     chosen = read_season_number(@typed)
     @is_refused = chosen is none
-    number = chosen else return
-    if not await may_replace() { return }
-    @typed = "{offered}"
-    game.start_season(number)
-    Window.focus("next-move")
+    if chosen is some(number) { request.ask_for(number) }
   }
 
-  <form on.submit={await start()}>
+  <form on.submit={start()}>
     <input
       aria-label="Season number"
       aria-invalid={@is_refused}

@@ -1,4 +1,5 @@
 import json
+import random
 import test_tabs { BrowserTab, css, role, wait }
 import ./almanac { SeasonNumber }
 import ./logbook { Logbook }
@@ -95,9 +96,7 @@ test "a question about a typed number names the season that another tab has star
 
 // What another tab saves. A tab that's frozen, or behind the Back button, doesn't hear of it.
 type Stage = opening | later | finished
-type OtherNumber = SeasonNumber where it == 1 or it == 3 or it == 7
-data Elsewhere { number: OtherNumber, stage: Stage, is_heard: Bool }
-type Meanwhile = List<Elsewhere> where 1 <= it.size <= 3
+data Elsewhere { number: SeasonNumber, stage: Stage, is_heard: Bool }
 
 fn save_elsewhere(tab: BrowserTab, id: Str, other: Elsewhere) {
   moves = match other.stage {
@@ -114,8 +113,8 @@ fn saved_number(tab: BrowserTab) -> Int {
   json.decode<Logbook>(tab.stored(:local, "season") else "").number
 }
 
-fn expect_only_the_named_season_goes(is_typed: Bool, meanwhile: [Elsewhere]) {
-  tab = open_game(at: "/?season=3")
+fn expect_only_the_named_season_goes(tab: BrowserTab, is_typed: Bool, meanwhile: [Elsewhere]) {
+  load_season(tab, 3, [])
   if is_typed { start_season(tab, "5") } else { tab.visit("/?season=5") }
   for i, other in meanwhile {
     save_elsewhere(tab, "{i}", other)
@@ -137,15 +136,20 @@ fn expect_only_the_named_season_goes(is_typed: Bool, meanwhile: [Elsewhere]) {
   expect saved_number(tab) == 5 and tab.count(css("dialog")) == 0
 }
 
-test "only the season that the question names is given up, whatever another tab saves" {
+test "only the season that the question names is given up, whatever other tabs save" {
   set_time_limit(120s)
-  other = Elsewhere { number: 7, stage: each(:opening, :finished), is_heard: each(true, false) }
-  expect_only_the_named_season_goes(each(true, false), [other])
-}
+  (tab, is_typed) = (open_game(), each(true, false))
+  var saves = List<Elsewhere>(), rng = random.new(1)
+  for stage in Stage.all {
+    for is_heard in [true, false] {
+      saves += [1, 3, 7].map(number => Elsewhere { number, stage, is_heard })
+    }
+  }
 
-test "that holds through several saves, of any season" (is_typed: Bool, meanwhile: Meanwhile) {
-  set_time_limit(120s)
-  expect_only_the_named_season_goes(is_typed, meanwhile)
+  // Each of them comes last once, after up to two others.
+  for last in saves {
+    expect_only_the_named_season_goes(tab, is_typed, rng.sample(saves, rng.below(3)) + [last])
+  }
 }
 
 test "a tab that hasn't heard of an unfinished season still asks before it replaces it" {
