@@ -1,8 +1,9 @@
 import test_tabs { BrowserTab, css, wait }
 import ./playing {
   is_within, screen_of, load_season, lost_evenings, open_game, standing, start_season, start_throw,
-  throw_at_season_tens_mullet,
+  throw_at_season_tens_mullet, opening_ids,
 }
+import ./season { Move }
 
 with test_tabs
 
@@ -153,6 +154,46 @@ test "a finished season outlasts a reload, and then an address replaces it and k
   number = each(1, 10)
   second = open_game(at: "/?season={number}")
   expect standing(second) == opening(number) and second.value("Season number") == "2"
+}
+
+// Season 10's first supper earns 220, and the other six are lost.
+fn finish_season_ten(tab: BrowserTab) {
+  supper: List<Move> = [:throw, :land(opening_ids(:mullet, [42, 40, 38, 36, 34, 32])), :move_on]
+  load_season(tab, 10, supper + lost_evenings(6)[..35])
+  tab.click("See results")
+}
+
+fn heading(tab: BrowserTab) -> List<Text> { tab.texts(css(".day span")) }
+
+const best_of_season_ten = `{"totals":{"10":220}}`
+
+test "a finished season's address opens its last evening in a second tab, and typing starts it again" {
+  set_time_limit(120s)
+  first = open_game()
+  finish_season_ten(first)
+  rows = first.texts(css("tbody tr"))
+  second = open_game(at: "/?season=10")
+  expect heading(second) == ["Season 10, evening 7 of 7", "Total 220"]
+  second.click("See results")
+  expect rows.size == 7 and [first, second].all(tab => tab.texts(css("tbody tr")) == rows)
+  second.click("Close")
+  start_season(second, "10")
+  expect standing(second) == opening(10) and second.count(css("dialog")) == 0
+  expect second.stored(:local, "bests") == best_of_season_ten
+}
+
+test "a finished season outlasts the Back button and a reload, until another's address is opened" {
+  set_time_limit(120s)
+  tab = open_game()
+  finish_season_ten(tab)
+  tab.visit("/")
+  tab.click("Monday")
+  tab.back()
+  tab.reload()
+  expect heading(tab) == ["Season 10, evening 7 of 7", "Total 220"]
+  tab.visit("/?season=11")
+  expect standing(tab) == opening(11) and tab.count(css("dialog")) == 0
+  expect tab.stored(:local, "bests") == best_of_season_ten
 }
 
 test "a second tab doesn't start a season again while its last net is out" {
