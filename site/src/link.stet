@@ -17,10 +17,8 @@ pub fn leads_back(number: SeasonNumber, saved: Season?, was_in_season: Bool) -> 
   // It never leads to another season than the one that it names.
   claim if result { saved?.number == number }
 
-  // No reload wins back a throw, and no second tab does while one is left or a net is out.
-  claim if saved is some(played) and played.number == number {
-    result == (was_in_season or not played.is_finished() or played.nets_out > 0)
-  }
+  // The saved season's own address never starts it again, however far it has got.
+  claim if saved?.number == number { result }
 
   season = saved else return false
   season.number == number and (was_in_season or not season.is_settled())
