@@ -32,8 +32,8 @@ Choose one by a whole number from 1 to 9999. You're offered the lowest that you 
 ### Sending one to a friend
 
 - **The address names the season that's on the screen,** as in `/?season=10`, and is `/` in the week. It carries the number alone, and changes without a load or a step for the Back button.
-- **Opening such an address starts that season,** just as typing its number does. So it asks before it replaces an unfinished season of another number. Anything else after the `?` is ignored.
-- **An address never starts the season that's under way afresh,** but goes back to it. Otherwise a reload or a second tab would win back its throws.
+- **Opening such an address starts that season,** just as typing its number does. So it asks before it replaces an unfinished season of another number, and replaces a finished one without asking, keeping its best. Anything else after the `?` is ignored.
+- **Opening or reloading the saved season's address never changes that season,** but goes back to it, finished or not, in any tab. A finished one opens on evening 7, with its total and "See results". To start it again, type its number.
 - **An address with a bad number changes nothing that's saved.** The page opens as it would without it, puts the address right, and says "That address names no season." until you throw, or choose a day or a season.
 
 ## The rules, and what's proved
@@ -60,17 +60,17 @@ These are proved of a season, whatever its number and whatever is caught.
 - No move takes back a throw or an evening, or changes a fish that has been landed that evening. Each haul needs a throw of its own. The next evening comes only once the order is filled or five throws are spent.
 - A season is saved as its list of moves: throws, hauls and nights. Reading the list gives the season just as its last move left it, and a move that's refused changes nothing.
 - Recording a finished season leaves its number's best as the higher of its total and the earlier best, and changes no other. An unfinished one changes nothing. The number that's offered is the lowest with no best, if there is one.
-- An address with the saved season's number goes back to that season if it's unfinished, if a net is out, or if the tab was already in a season. No other address does. Only this decision is proved. Reading the address, knowing what the tab was in, and acting on the decision are only tested.
+- **An address never starts a season in place of one with the same number,** finished or not. It's judged to lead back to the saved season exactly when it has that season's number. Reading the address and the save, and showing the season, are only tested.
 - The page never starts a season without first checking whether the one that it means to replace may go. That the check asks you about an unfinished season, by its number, is only tested. So is starting nothing if another season has been saved in its place.
 
 The season's rules rest on four things that are only tested.
 
-- That a season counts as finished only once its seventh evening is over. Bests, addresses and the question about replacing all go by that.
+- That a season counts as finished only once its seventh evening is over. Bests and the question about replacing both go by that.
 - That a season's haul is the fish that the net caught, and that the longest are kept, as in the week. The total is proved for whatever is listed as kept and released.
 - That each move that the rules allow is accepted, unless it comes late, from a tab that's still on an earlier evening or on a season that has been replaced.
 - That the evening you play has the saved season's fish and throws left.
 
-Apart from the check before a season starts, the proofs cover the rules and not the page. No claim says what a view or a canvas draws, or what game.stet passes to the rules. The rule of the catch also takes each fish's place as it finds it, and shares some formulas with the code. So these are only tested.
+Apart from the two checks before a season starts, the proofs cover the rules and not the page. No claim says what a view or a canvas draws, or what game.stet passes to the rules. The rule of the catch also takes each fish's place as it finds it, and shares some formulas with the code. So these are only tested.
 
 - The formulas for the throw's bearing and time in the air, how far it opens, how fast it sinks and closes, and the distance between two places. Also the number of throws and each mesh's limit, which the claims take from the code.
 - How fish school, bolt and dive. That includes their staying between the surface and the sand, and never jumping from place to place. One that's too big for the mesh stays under the net's roof, and crosses the ring only below the weights.
@@ -116,7 +116,6 @@ For a season:
 
 For an address:
 
-- A finished season outlasts a reload. Its address starts it again, as typing its number would, in a tab that wasn't in it. Its best is kept.
 - While the page asks about replacing a season, and after "Keep it", the screen and the address are as they'd have been without the number. If another tab changes the saved season meanwhile, the question follows it.
 - An address starts its season in place of a damaged one, and the page still says that one was dropped.
 - The first `season` counts, and one with no `=` is empty. All else after the path is taken off the address, in the week too.

@@ -145,15 +145,14 @@ test "a question that waits in one tab can't undo what another has played since"
   expect standing(second).starts_with("Season 10, evening 1 of 7; Total 0; 4 throws left")
 }
 
-test "a finished season outlasts a reload, and then an address replaces it and keeps its best" {
+test "a finished season outlasts a reload, and then another's address replaces it and keeps its best" {
   set_time_limit(120s)
   first = open_game()
   load_season(first, 1, lost_evenings(7))
   first.reload()
   expect first.is_visible("See results") and first.address() == "/?season=1"
-  number = each(1, 10)
-  second = open_game(at: "/?season={number}")
-  expect standing(second) == opening(number) and second.value("Season number") == "2"
+  second = open_game(at: "/?season=10")
+  expect standing(second) == opening(10) and second.value("Season number") == "2"
 }
 
 // Season 10's first supper earns 220, and the other six are lost.
@@ -165,7 +164,7 @@ fn finish_season_ten(tab: BrowserTab) {
 
 fn heading(tab: BrowserTab) -> List<Text> { tab.texts(css(".day span")) }
 
-const best_of_season_ten = `{"totals":{"10":220}}`
+const best_of_season_ten = `{"totals":[[10,220]]}`
 
 test "a finished season's address opens its last evening in a second tab, and typing starts it again" {
   set_time_limit(120s)
@@ -194,6 +193,22 @@ test "a finished season outlasts the Back button and a reload, until another's a
   tab.visit("/?season=11")
   expect standing(tab) == opening(11) and tab.count(css("dialog")) == 0
   expect tab.stored(:local, "bests") == best_of_season_ten
+}
+
+test "the saved season's address changes nothing of it, at any stage and from any tab" {
+  set_time_limit(120s)
+  tab = open_game()
+  for made in [0, 1, 5, 6, 40, 41, 42] {
+    load_season(tab, 10, lost_evenings(7)[..made])
+    (before, shown) = (tab.stored(:local, "season"), standing(tab))
+    tab.click("Monday")
+    second = open_game(at: "/?season=10")
+    tab.visit("/?season=10")
+    tab.reload()
+    expect tab.stored(:local, "season") == before
+    expect standing(tab) == shown and standing(second) == shown
+    second.close()
+  }
 }
 
 test "a second tab doesn't start a season again while its last net is out" {

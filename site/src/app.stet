@@ -22,6 +22,13 @@ with Speaker = BrowserSpeaker {}
 // No season is started without asking whether the very one that it's to replace may go.
 claim before saves.begin(_, replaced) { request.may_replace(replaced) returned true }
 
+// An address never starts the saved season again, however far that has got.
+claim before saves.begin(number, replaced) {
+  any request.may_replace(_, wanted) returned true {
+    wanted.number == number and not (wanted.is_by_address and replaced?.number == number)
+  }
+}
+
 view Page() {
   // On a phone the days are a long way down, out of sight of the cove or of the order.
   task show_new_day {

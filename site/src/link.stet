@@ -1,6 +1,6 @@
 // The address by which a season is sent to a friend.
 import ./almanac { SeasonNumber }
-import ./season { Season }
+import ./logbook { Bookmark }
 
 // Keeps the present address's path, and puts the number alone after it. The week has no number.
 pub fn address_of(number: SeasonNumber?, present: Str) -> Href {
@@ -11,15 +11,13 @@ pub fn address_of(number: SeasonNumber?, present: Str) -> Href {
   Href.on_this_site(path + ending) else address_of(number, "/")
 }
 
-// Whether an address that names this number goes back to the saved season, and starts none. A tab
-// that was already in the season opens its address again at every reload.
-pub fn leads_back(number: SeasonNumber, saved: Season?, was_in_season: Bool) -> Bool {
+// Whether an address that names this number goes back to the saved season, and starts none.
+pub fn leads_back(number: SeasonNumber, saved: Bookmark?) -> Bool {
   // It never leads to another season than the one that it names.
   claim if result { saved?.number == number }
 
   // The saved season's own address never starts it again, however far it has got.
   claim if saved?.number == number { result }
 
-  season = saved else return false
-  season.number == number and (was_in_season or not season.is_settled())
+  saved?.number == number
 }

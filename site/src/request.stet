@@ -7,16 +7,13 @@ import ./link { leads_back }
 import ./logbook { Bookmark }
 import ./saves
 
-data Request { number: SeasonNumber, is_by_address: Bool }
+pub data Request { number: SeasonNumber, is_by_address: Bool }
 
 // It waits here until its season is on the screen, or has been turned down.
 var waiting: Request? = address.named.map(number => Request { number, is_by_address: true })
 
 // Whether the player has been shown a question about the request that's waiting.
 var has_asked = false
-
-// This is read before the tab records what it has opened on.
-var was_in_season = saves.was_in_season_here
 
 // How many seasons have been started by typing their numbers.
 pub var typed_starts = 0
@@ -36,7 +33,7 @@ task grant_request {
 
   request = @waiting else return
   (saved, was_damaged) = (saves.bookmark, saves.is_damaged)
-  if request.is_by_address and leads_back(request.number, saves.season, @was_in_season) {
+  if request.is_by_address and leads_back(request.number, saved) {
     game.resume_season()
   } else if await may_replace(saved, request) {
     // If that's no longer the saved season, this tab has just found out, and so it starts over.

@@ -23,7 +23,6 @@ live legible = if @book.is_unreadable { none } else { @book.value }
 pub live season = @legible?.season()
 pub live bookmark = @legible?.bookmark()
 pub live is_damaged = @book.is_unreadable or (@legible is not none and @season is none)
-pub live was_in_season_here = @is_in_season_here.value
 pub live was_in_season = @is_in_season_here.found else @is_in_season_lately.value
 
 // A finished season counts at once, but isn't saved as a best while a net could still lower it.
