@@ -6,6 +6,7 @@ It's written in Stet, whose pages are experimental. It has been tried only in Ch
 
     stet run --watch    # serves it at http://127.0.0.1:8080
     stet test           # needs Node 22.15 or later, and Chromium
+    stet test --scripts # also tries larger fonts, and needs Python 3
     stet prove
     stet release        # writes the site to site/dist
 
@@ -90,6 +91,7 @@ Apart from the two checks before a season starts, the proofs cover the rules and
 - That the board, its sentence about the haul, the order and the lists show what the rules worked out, and picture the right kinds of fish.
 - That the board opens with its headline, its first row of fish and its buttons whole, hides no fish off to the side, and says "More below" for as long as there is. That's tried with four hauls, on six screens from 360 by 640 up.
 - That on every day a phone shows the cove, the throws left, the meshes and each line of the order together. That's tried at 844 by 390, 667 by 375, 390 by 800 and 360 by 640.
+- That with the browser's font at any size from 16 to 24 px, in a window from 360 wide up, each slider, each mesh and the main button is whole and uncovered, and takes its own click. You may have to scroll down, but the page never scrolls sideways. test/fonts.py tries that in eight usual windows and some 300 drawn ones.
 - That the dotted ring, and the weights in the water, are drawn on the ring that catches fish. The rest of the drawing is checked at a few pixels, and otherwise by eye.
 - That each sound is asked for at its moment, and that muting stops the one that's playing and all that would follow.
 
@@ -101,6 +103,7 @@ No test hears what speaker.stet makes of those requests. Its output has been mea
 - A haul is sorted for you. Released fish leave the cove, so they can't be caught again that evening.
 - A fish that bolts as far as the shallows turns along them. To either side, and past the pier, it may leave the picture until it calms down.
 - Changing the day scrolls back to the top, where the cove and the new order are.
+- A larger font gets the layout of a smaller window. The words in the two tables, of fish and of results, stay at the size that fits their columns.
 - Fish in the water are drawn larger than life. On the board they're to scale with the ordered length, whose line runs through every row. The scale is smaller on a small screen, where a kind that wasn't caught also goes last, so that the board opens on fish.
 
 For a season:

@@ -29,7 +29,11 @@ main {
 }
 
 /* The table's own padding leaves no room for its words on a phone. */
-.fish-table :is(th, td) { padding-inline: 0.5rem }
+.fish-table :is(th, td) { padding-inline: 8px }
+
+/* Its columns are set in pixels, so its words stay at the size that fits them. */
+.fish-table { --spacing: 4px; --small: 13px; font-size: 14px }
+@media (pointer: coarse) { .fish-table { --small: 14px; font-size: 16px } }
 
 /* All seven evenings fit a phone that's held sideways. */
 dialog.results { width: min(21rem, 94vw); padding: 0.75rem 1rem }
@@ -86,21 +90,22 @@ aside { grid-area: aside; display: grid; gap: 1.1rem; align-content: start; padd
 .captions .throws { color: var(--lamp); font-weight: 700; white-space: nowrap }
 .captions .refusal { grid-column: 1 / -1; background: #94422b; color: var(--cream); font-weight: 700 }
 
-@media (max-width: 900px), (max-aspect-ratio: 1) {
+/* The parts are sized in rem, so every breakpoint is in em, and moves with the browser's font. */
+@media (max-width: 56.25em), (max-aspect-ratio: 1) {
   main { grid-template: "masthead" "stage" "controls" "aside" / minmax(0, 1fr); height: auto }
   .stage { height: min(88vw, 80dvh) }
   aside { padding-top: 1.1rem }
 }
 
 /* On an upright phone, the cove leaves room under it for the controls and three lines of an order. */
-@media (max-width: 620px) {
+@media (max-width: 38.75em) {
   .masthead { padding-block: 0.2rem }
   .stage { height: clamp(11rem, 100svh - 27.5rem, 88vw) }
   aside { padding-top: 0.6rem }
 }
 
 /* On one that's held sideways, the order is beside the cove, and the controls are under both. */
-@media (min-width: 640px) and (max-height: 500px) {
+@media (min-width: 40em) and (max-height: 31.25em) {
   main {
     grid-template:
       "stage masthead" auto
@@ -114,4 +119,11 @@ aside { grid-area: aside; display: grid; gap: 1.1rem; align-content: start; padd
   h1 { font-size: 1.1rem }
   .stage { height: auto }
   aside { padding: 0 0.6rem 0.6rem }
+}
+
+/* A large font leaves a phone less room than any has at the usual size. */
+@media (360px <= width < 22.5em) {
+  h1 { white-space: normal }
+  aside { grid-template-columns: minmax(0, 1fr); padding-inline: 0.6rem }
+  dialog:has(.fish-table) { width: 100%; max-width: 100%; padding-inline: 12px }
 }

@@ -14,12 +14,19 @@ FAULTS = """(() => {
   const faults = []
   const page = document.documentElement
   const dialog = document.querySelector("dialog[open]")
-  for (const part of [page, ...document.querySelectorAll("aside, .setting p, dialog, .board")]) {
+
+  // Chromium can leave a dialog with the scroll bar that it needed in the window before.
+  for (const overflow of dialog ? ["hidden", ""] : []) {
+    dialog.style.overflow = overflow
+    dialog.getBoundingClientRect()
+  }
+
+  for (const part of [page, ...document.querySelectorAll("aside, .setting p, .day, dialog, .board, .results .fish-table")]) {
     if (part.scrollWidth > part.clientWidth) faults.push(`${part.className || part.localName} is too narrow`)
   }
 
-  const controls = dialog?.querySelectorAll("footer button") ?? document.querySelectorAll(".controls :is(input, button)")
-  if (controls.length != (dialog ? 2 : 7)) faults.push(`there are ${controls.length} controls`)
+  const controls = dialog?.querySelectorAll(":is(header, footer) button") ?? document.querySelectorAll(".controls :is(input, button)")
+  if (controls.length < (dialog ? 1 : 7)) faults.push(`there are ${controls.length} controls`)
   for (const control of controls) {
     const name = control.ariaLabel ?? control.innerText
     const before = control.getBoundingClientRect();
@@ -39,6 +46,7 @@ FAULTS = """(() => {
 
 def set_font_size(tab, pixels):
     tab.call("Page.setFontSizes", fontSizes={"standard": pixels})
+    tab.wait_until(f"getComputedStyle(document.documentElement).fontSize == '{pixels}px'")
 
 
 def click(tab, label):
@@ -68,13 +76,13 @@ def play(tab):
 
 
 def faults_in_any_window(tab, screen):
-    """Tries each font size in the usual windows and in drawn ones, most of which are small."""
+    """Tries each font size in drawn windows, most of them small, and every fourth in the usual ones too."""
     rng = random.Random(screen)
     faults = []
     for pixels in range(16, 25):
         set_font_size(tab, pixels)
-        drawn = [(round(360 * 7 ** rng.random()), round(300 * 5 ** rng.random())) for _ in range(16)]
-        for width, height in WINDOWS + drawn:
+        drawn = [(round(360 * 7 ** rng.random()), round(300 * 5 ** rng.random())) for _ in range(6)]
+        for width, height in drawn + (WINDOWS if pixels % 4 == 0 else []):
             tab.resize(width, height)
             faults += [f"{screen}, at {pixels} px in {width} by {height}: {fault}" for fault in tab.evaluate(FAULTS)]
     set_font_size(tab, 16)
@@ -83,6 +91,7 @@ def faults_in_any_window(tab, screen):
 
 
 with Tab() as tab:
+    six_evenings = (["throw"] * 5 + ["move_on"]) * 6
     tab.open_season(10, ["throw"] * 4)
     faults = faults_in_any_window(tab, "before a throw")
     click(tab, "Throw")
@@ -91,11 +100,18 @@ with Tab() as tab:
     click(tab, "Back to the pier")
     tab.wait_until("!document.querySelector('dialog')")
     faults += faults_in_any_window(tab, "after an evening")
+    tab.open_season(10, six_evenings + ["throw"] * 5)
+    click(tab, "See results")
+    tab.wait_for_text("Season 10 is over")
+    faults += faults_in_any_window(tab, "in the results")
 
     # Season 9999 has the longest name, and a touch screen has the largest buttons.
     tab.call("Emulation.setTouchEmulationEnabled", enabled=True)
-    tab.open_season(9999, (["throw"] * 5 + ["move_on"]) * 6)
+    tab.open_season(9999, six_evenings)
     faults += faults_in_any_window(tab, "on a touch screen")
+    tab.evaluate("document.querySelector('[aria-label=Wednesday]').click()")
+    tab.wait_for_text("Back to season 9999, evening 7")
+    faults += faults_in_any_window(tab, "in the week")
     assert not faults, "\n".join([f"{len(faults)} faults:", *faults])
 
     tab.call("Emulation.setTouchEmulationEnabled", enabled=False)

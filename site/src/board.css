@@ -5,7 +5,7 @@ h2 { margin: 0; color: var(--lamp); font-size: 1.7rem; line-height: 1.15 }
 .award { float: right; margin-left: 1rem; color: var(--lamp); font-size: 1.9rem; line-height: 1 }
 .story { margin: 0.3rem 0 1rem; color: var(--mist) }
 
-.points { display: flex; gap: 0.3rem; margin: -0.3rem 0 0.8rem }
+.points { display: flex; flex-wrap: wrap; gap: 0.3rem; margin: -0.3rem 0 0.8rem }
 .points div { flex: auto; padding: 0.25rem 0.3rem; border-radius: 0.4rem; background: var(--night); line-height: 1.2; text-align: center; white-space: nowrap }
 .points dt { color: var(--mist); font-size: 0.78rem; font-weight: 400 }
 .points dd { margin: 0; font-size: 1.15rem; font-weight: 700 }
@@ -23,6 +23,7 @@ footer { display: flex; flex-wrap: wrap; gap: 0.6rem; justify-content: end; marg
   display: flex;
   flex-wrap: wrap;
   gap: 1rem 2rem;
+  min-height: 4rem;
   max-height: 62dvh;
   padding: 1rem 1.2rem;
   overflow-y: auto;
@@ -102,7 +103,7 @@ li b { display: block; font-size: 0.85rem }
 .fish { height: calc(var(--length) * var(--cm)); margin-top: calc(max(0, var(--ordered) - var(--length)) * var(--cm)) }
 .fish :global(canvas) { display: block; width: auto; max-width: none; height: 100%; margin-inline: auto; filter: drop-shadow(2px 3px 2px #0008) }
 
-@media (max-width: 600px) {
+@media (max-width: 37.5em) {
   .haul { padding: 1rem }
   h2, .award { font-size: 1.3rem }
   .board { --room: min(100svh - 27rem, 58 * 3px); padding: 0.75rem }
@@ -112,7 +113,7 @@ li b { display: block; font-size: 0.85rem }
   .points dt { font-size: 0.66rem }
 }
 
-@media (max-height: 500px) {
+@media (max-height: 31.25em) {
   .haul { max-height: calc(100dvh - 0.75rem); padding: 0.6rem 0.8rem }
   h2, .award { font-size: 1.3rem }
   .story { margin: 0.1rem 0 0.4rem }
@@ -120,11 +121,11 @@ li b { display: block; font-size: 0.85rem }
   header { margin-bottom: 0.1rem }
   .haul:has(.points) { --points-height: 1.7rem }
   .points { margin: 0 0 0.4rem }
-  .points div { display: flex; gap: 0.4rem; justify-content: center; align-items: baseline; padding-block: 0.1rem }
+  .points div { display: flex; gap: 0.4rem; justify-content: center; align-items: baseline; padding: 0.1rem 0.3rem }
   .points dd { font-size: 0.9rem }
 }
 
 /* A small screen may have room for just one row, which goes to a kind that was caught. */
-@media (max-width: 600px), (max-height: 600px) {
+@media (max-width: 37.5em), (max-height: 37.5em) {
   .rank:has(.none) { order: 1 }
 }

@@ -18,3 +18,7 @@ button:hover { background: var(--edge) }
 button[aria-pressed="true"] { border-color: var(--lamp) }
 .stars { color: #6b8394; font-size: 0.65rem }
 .earned { color: var(--lamp) }
+
+@media (360px <= width < 22.5em) {
+  .days { grid-template-columns: repeat(4, 1fr) }
+}

@@ -12,21 +12,25 @@
 .setting b { color: var(--cream); font-weight: 600 }
 .setting input, .segmented { width: 100% }
 .segmented button { flex: 1; min-width: 0; padding-inline: 0.3rem; font-size: 0.8rem }
-@media (max-width: 1150px) {
+@media (max-width: 71.875em) {
   .controls { grid-template-columns: 1fr 1fr 1fr; gap: 0.4rem 1.25rem }
   .primary { grid-column: 2 / -1 }
 }
 
-@media (max-width: 620px) {
+@media (max-width: 38.75em) {
   .controls { grid-template-columns: 1fr 1fr }
   .primary { grid-column: 1 / -1 }
 }
 
 .primary { height: 3rem; font-size: 1.05rem; font-weight: 700 }
 
-@media (min-width: 640px) and (max-height: 500px) {
+@media (min-width: 40em) and (max-height: 31.25em) {
   .controls { grid-template-columns: 1fr 1fr 1fr minmax(9.5rem, 1.2fr) 6rem; gap: 1.5vw; padding: 0.25rem 0.6rem 0.5rem }
   .setting p { font-size: clamp(0.68rem, 1.6vw, 0.82rem) }
   .primary { grid-column: auto; padding-inline: 0; font-size: 0.95rem }
   .onward { padding-inline: 0.4rem; line-height: 1.1; white-space: normal }
+}
+
+@media (360px <= width < 22.5em) {
+  .controls { grid-template-columns: minmax(0, 1fr) }
 }

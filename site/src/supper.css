@@ -7,7 +7,7 @@
 }
 
 .day { margin: 0; color: #94422b; font-size: 0.72rem; font-weight: 700; letter-spacing: 0.08em }
-.day:has(span) { display: flex; justify-content: space-between; letter-spacing: 0; white-space: nowrap }
+.day:has(span) { display: flex; flex-wrap: wrap; justify-content: space-between; letter-spacing: 0; white-space: nowrap }
 h2 { margin: 0.1rem 0 0.5rem; font-size: 1.25rem; line-height: 1.2 }
 ul { margin: 0; padding: 0 }
 
@@ -27,7 +27,7 @@ small { display: block; color: #6b5a44 }
 .filled strong::before { content: "✓ " }
 .hint { margin: 0.4rem 0 0; color: #5c4b38; font: italic 0.95rem/1.3 var(--font-heading) }
 
-@media (max-width: 620px), (max-height: 500px) {
+@media (max-width: 38.75em), (max-height: 31.25em) {
   .supper { padding: 0.4rem 0.75rem 0.6rem }
   h2 { margin: 0 0 0.2rem; font-size: 1.1rem }
   li { padding: 0.15rem 0 }
