@@ -104,6 +104,70 @@ test "a second finger neither aims nor throws, and a canceled touch costs nothin
   expect tab.is_visible("5 throws left")
 }
 
+const cove = css(".cove")
+
+fn open_phone(at: Str = "/?season=10") -> BrowserTab {
+  tab = open_game(width: 390, at: at)
+  tab.set_frame_rate(20)
+  tab
+}
+
+test "a swipe costs no throw and leaves the spin as it was, but a mouse that does the same throws" {
+  set_time_limit(120s)
+  (steps, stride, rest) = each((8, 27.5, 0s), (2, 20.0, 1s))
+  is_finger = each(true, false)
+  tab = open_phone()
+  if is_finger {
+    tab.finger_down(cove, 200.0, 300.0)
+  } else {
+    tab.point_at(cove, 200.0, 300.0)
+    tab.pointer_down()
+  }
+
+  for step in 1..=steps {
+    wait(50ms)
+    y = 300.0 - F64(step) * stride
+    if is_finger { tab.finger_move(cove, 200.0, y) } else { tab.point_at(cove, 200.0, y) }
+  }
+
+  wait(rest)
+  if is_finger { tab.finger_up() } else { tab.pointer_up() }
+  expect tab.texts(css(".throws")) == [if is_finger { "5 throws left" } else { "4 throws left" }]
+  expect (tab.value("Spin") == "45") == is_finger
+}
+
+test "a pinch costs no throw, whichever finger lifts first, and a new press then throws" {
+  set_time_limit(120s)
+  tab = open_phone()
+  tab.finger_down(cove, 180.0, 200.0)
+  wait(500ms)
+  tab.finger_down(cove, 220.0, 200.0, finger: 2)
+  tab.finger_move(cove, 120.0, 200.0)
+  tab.finger_move(cove, 280.0, 200.0, finger: 2)
+  for finger in each([1, 2], [2, 1]) {
+    wait(500ms)
+    tab.finger_up(finger: finger)
+  }
+
+  expect tab.texts(css(".throws")) == ["5 throws left"] and tab.value("Spin") == "45"
+  tab.finger_down(cove, 200.0, 200.0)
+  wait(1s)
+  tab.finger_up()
+  expect tab.texts(css(".throws")) == ["4 throws left"]
+}
+
+test "a finger that wobbles, is held and then moves throws toward where it lifts" {
+  tab = open_phone()
+  (x, y) = on_cove(tab, 936.0, 354.0)
+  tab.finger_down(cove, x - 100.0, y)
+  wait(100ms)
+  tab.finger_move(cove, x - 80.0, y)
+  wait(400ms)
+  tab.finger_move(cove, x, y)
+  tab.finger_up()
+  expect readings(tab)[..2] == ["14° right", "8.2 m"] and tab.is_visible("4 throws left")
+}
+
 test "the side view shows the weights resting on the sand, at the ring's closed width" {
   tab = open_game()
   tab.type("Spin", "64")
