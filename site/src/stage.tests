@@ -1,5 +1,6 @@
+import random
 import test_tabs { BrowserTab, css, wait }
-import ./playing { on_cove, open_game, readings, start_throw }
+import ./playing { load_season, on_cove, open_game, readings, start_throw }
 
 with test_tabs
 
@@ -166,6 +167,57 @@ test "a finger that wobbles, is held and then moves throws toward where it lifts
   tab.finger_move(cove, x, y)
   tab.finger_up()
   expect readings(tab)[..2] == ["14° right", "8.2 m"] and tab.is_visible("4 throws left")
+}
+
+// A finger on the cove, as the rule has it.
+data Touch { age: Duration = 0s, is_called_off: Bool }
+
+// These are 20, 30, 31, 35 and 80 pixels from where a finger came down.
+const offsets = [(0.0, -20.0), (18.0, 24.0), (-31.0, 0.0), (25.0, -25.0), (0.0, 80.0)]
+
+test "whatever three fingers do, a throw is spent only by a lone one that was held still at first" {
+  set_time_limit(120s)
+  tab = open_game(width: 390)
+  load_season(tab, 10, [])
+  var rng = random.new(each(1, 2, 3)), touches = Map<Int, Touch>(), throws = 0
+  for _ in 0..150 {
+    // One finger alone is the commonest.
+    finger = if rng.below(8) == 0 { 1 + rng.below(3) } else { touches.keys().first() else 1 }
+    x = 100.0 * F64(finger)
+    var is_throw = false
+    match (touches.get(finger), rng.below(3)) {
+      (none, _) => {
+        tab.finger_down(cove, x, 150.0, finger: finger)
+        for _, edit other in touches { other.is_called_off = true }
+        touches[finger] = Touch { is_called_off: touches.size > 0 }
+      }
+      (some(touch), 0) => {
+        (across, down) = offsets[rng.below(offsets.size)]
+        tab.finger_move(cove, x + across, 150.0 + down, finger: finger)
+        if touch.age < 250ms and across * across + down * down > 900.0 {
+          touches[finger] = Touch { ..touch, is_called_off: true }
+        }
+      }
+      (some(touch), 1) => {
+        tab.finger_up(finger: finger)
+        is_throw = touch.age >= 250ms and not touch.is_called_off
+        _ = touches.swap_remove(finger)
+      }
+      else => {}
+    }
+
+    expect tab.texts(css(".throws")) == [if is_throw { "4 throws left" } else { "5 throws left" }]
+    if is_throw {
+      throws += 1
+      load_season(tab, 10, [])
+    }
+
+    pause = [0ms, 100ms, 200ms][rng.below(3)]
+    wait(pause)
+    for _, edit touch in touches { touch.age += pause }
+  }
+
+  expect throws >= 3
 }
 
 test "the side view shows the weights resting on the sand, at the ring's closed width" {
