@@ -6,13 +6,14 @@ It's written in Stet, whose pages are experimental. It has been tried only in Ch
 
     stet run --watch    # serves it at http://127.0.0.1:8080
     stet test           # needs Node 22.15 or later, and Chromium
-    stet test --scripts # also tries larger fonts, and needs Python 3
+    stet test --scripts # also tries larger fonts and a busy page, and needs Python 3
     stet prove
     stet release        # writes the site to site/dist
 
 ## How to play
 
 - **Press and hold on the water,** just ahead of the fish. The place sets direction and strength, and holding winds up the spin. Let go when the ring turns gold. A quick click only aims. Escape, or letting go outside the picture, calls the throw off.
+- **A touch is called off,** as by Escape, if it moves more than 30 CSS pixels from where it came down within its first quarter of a second, or if a second finger comes down on the cove while it's held. That costs no throw, and no touch throws until all those fingers have lifted and you press again. A finger that's held first and moved later still aims and throws. The cove doesn't scroll or zoom.
 - **Or use the sliders, or the keys:** the arrows aim, A and D set the spin, 1 to 3 choose the mesh, and T throws.
 - **Spin** opens the net, and too much snaps it back. A long throw needs less than a short one.
 - **A fine mesh** holds small fish but sinks slowly, so more get out underneath.
@@ -51,7 +52,7 @@ These are proved, in the rules' files in site/src.
 - **An escape is told by the way that the fish went.** One that ends outside the ring "dived out under the weights" if it was below them when it last left, whatever its size. Any other that fits the mesh "slipped through the mesh", even if it's still inside the ring. One that's too big for the mesh is never counted as slipping through. That it really can't is only tested.
 - Recording a result leaves the day's best as the fewer of that result and its earlier best, and changes no other day. A saved number below one counts as no result.
 - If the fish start short of the far shallows, 15 m out, none ever swims beyond them.
-- A press of under a quarter of a second, by the times of its own events, isn't a throw. A longer one is, once its spin has begun to rise.
+- A press of under a quarter of a second, by the times of its own events, isn't a throw. A longer one is, once its spin has begun to rise, unless it has been called off. A mouse is never taken for a swipe, and nor is a move that comes after the first quarter of a second.
 
 These are proved of a season, whatever its number and whatever is caught.
 
@@ -86,6 +87,7 @@ Apart from the two checks before a season starts, the proofs cover the rules and
 - **That an address with a bad number changes nothing that's saved,** and that a phone shows its message until a throw or a choice.
 - That the board's points, the total and the results show what the rules worked out, and that a phone shows the evening's number and the total with all that a throw needs.
 - That the pointer, touch, keys and sliders set the throw that's made.
+- **That a swipe or a second finger calls a touch off, and that this costs no throw.** Drawn gestures of up to three fingers are compared with the rule, and test/touch.py swipes a page that has stalled.
 - That after a throw from the Throw button, putting the haul away leaves the focus on that button, or on "Start again" in its place, and that a held Enter presses neither.
 - That a caught supper is saved as soon as it's in the net, with the throws that it took, even with two tabs playing, and the stars that this earns.
 - That the board, its sentence about the haul, the order and the lists show what the rules worked out, and picture the right kinds of fish.
@@ -100,6 +102,7 @@ No test hears what speaker.stet makes of those requests. Its output has been mea
 ## Choices where the brief is silent
 
 - Leaving one of the week's evenings doesn't ask first, and one that's under way isn't saved, since it's only five throws. A click on another day, or a reload, drops it at once.
+- The rule for a touch is about fingers alone. A pen counts as a mouse, and the mouse, the keys and the Throw button work while a finger that was called off is still down. As after Escape, the spin is put back, and the aim stays where it had got to.
 - A haul is sorted for you. Released fish leave the cove, so they can't be caught again that evening.
 - A fish that bolts as far as the shallows turns along them. To either side, and past the pier, it may leave the picture until it calms down.
 - Changing the day scrolls back to the top, where the cove and the new order are.

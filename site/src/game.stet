@@ -30,6 +30,9 @@ pub var aim = Aim {}
 pub var mesh = Mesh.medium
 var windup: Windup? = none
 
+// Every finger that's on the cove, even one that has been called off or came while the net was out.
+var fingers = Set<Int>()
+
 pub var is_showing_results = false
 
 // Which of the evening's throws was made here last, since another tab may have thrown after it.
@@ -64,11 +67,21 @@ pub fn throw() {
   save_move(:throw)
 }
 
-// Only the first finger down has the net.
-pub fn press(pointer: Int, place: Point, time: F64) {
+// A finger has the net only while it's alone on the cove, since two are a pinch.
+pub fn press(pointer: Int, place: Point, time: F64, touched: Point?) {
+  if touched is not none {
+    @fingers.add(pointer)
+    if @windup?.touched is not none { call_off() }
+    if @fingers.size > 1 { return }
+  }
+
   if not @can_throw or @windup is not none { return }
-  @windup = Windup { pointer, spin_before: @aim.spin, pressed_at: time }
+  @windup = Windup { pointer, spin_before: @aim.spin, pressed_at: time, touched }
   @aim = @aim.toward(place)
+}
+
+pub fn call_off_if_swiped(pointer: Int, spot: Point, time: F64) {
+  if @windup is some(held) and held.pointer == pointer and held.is_swipe(spot, time) { call_off() }
 }
 
 pub fn drag(pointer: Int, place: Point) {
@@ -76,6 +89,7 @@ pub fn drag(pointer: Int, place: Point) {
 }
 
 pub fn let_go(pointer: Int, is_over_cove: Bool, time: F64) {
+  @fingers.swap_remove(pointer)
   held = @windup else return
   if held.pointer != pointer { return }
   if is_over_cove and held.is_throw(time) { throw() } else { call_off() }

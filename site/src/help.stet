@@ -26,7 +26,8 @@ pub view Help() {
         </p>
         <p>
           "Press on the water to aim, and hold to wind up the spin. Let go when the ring turns gold. "
-          "To call a throw off, let go outside the picture. The sliders and the keys do the same job."
+          "To call a throw off, let go outside the picture. The sliders and the keys do the same job. "
+          "A touch that starts as a swipe, or is joined by a second finger, throws nothing."
         </p>
         <p>
           "A fish is caught only if it's inside the dotted ring when the weights meet the bottom, and is too big for the mesh. "

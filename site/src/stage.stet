@@ -47,6 +47,26 @@ fn is_over_cove(event: PointerEvent) -> Bool {
   0.0 <= event.x <= event.width and 0.0 <= event.y <= event.height
 }
 
+fn press(event: PointerEvent) {
+  if event.button != 0 { return }
+  touched = if event.touch { some(Point { x: event.client_x, y: event.client_y }) } else { none }
+  game.press(event.id, water_under(event), event.time_stamp, touched)
+}
+
+fn drag(event: PointerEvent) {
+  for (spot, time) in path_of(event) { game.call_off_if_swiped(event.id, spot, time) }
+  game.drag(event.id, water_under(event))
+}
+
+// A busy page hears many moves as one, too late to tell a swipe by. So this has each of them, with
+// its time, unless the browser won't give them.
+fn path_of(event: PointerEvent) -> List<(Point, F64)> {
+  latest = (Point { x: event.client_x, y: event.client_y }, event.time_stamp)
+  merged = browser.event_of(event.handle)?.as<browser.PointerEvent>() else return [latest]
+  moves = merged.get_coalesced_events() catch _ { return [latest] }
+  moves.map(move => (Point { x: move.client_x, y: move.client_y }, move.time_stamp)) + [latest]
+}
+
 // A button that's let go in another window is never reported.
 task call_off_on_blur {
   loop {
@@ -110,10 +130,8 @@ view Cove() {
     height={(camera.height * @density).to_int_clamped()}
     role="img"
     aria-label="The cove"
-    on.pointerdown={
-      if event.button == 0 { game.press(event.id, water_under(event), event.time_stamp) }
-    }
-    on.pointermove={game.drag(event.id, water_under(event))}
+    on.pointerdown={press(event)}
+    on.pointermove={drag(event)}
     on.pointerup={game.let_go(event.id, is_over_cove(event), event.time_stamp)}
     on.pointercancel={game.let_go(event.id, false, event.time_stamp)}
     on.contextmenu={event.prevent_default()}

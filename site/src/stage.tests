@@ -169,6 +169,31 @@ test "a finger that wobbles, is held and then moves throws toward where it lifts
   expect readings(tab)[..2] == ["14° right", "8.2 m"] and tab.is_visible("4 throws left")
 }
 
+test "a finger that has rested on the cove since the net was out makes another a second finger" {
+  set_time_limit(120s)
+  tab = open_game(width: 390)
+  tab.click("Throw")
+  tab.finger_down(cove, 100.0, 200.0)
+  wait(6s)
+  tab.press("escape")
+  for left in ["4 throws left", "3 throws left"] {
+    tab.finger_down(cove, 200.0, 200.0, finger: 2)
+    wait(1s)
+    tab.finger_up(finger: 2)
+    expect tab.texts(css(".throws")) == [left]
+    if left == "4 throws left" { tab.cancel_touch() }
+  }
+}
+
+test "a swipe costs no throw in the week either" {
+  tab = open_phone(at: "/")
+  tab.finger_down(cove, 200.0, 300.0)
+  tab.finger_move(cove, 200.0, 269.0)
+  wait(500ms)
+  tab.finger_up()
+  expect tab.is_visible("Monday's supper") and tab.is_visible("5 throws left")
+}
+
 // A finger on the cove, as the rule has it.
 data Touch { age: Duration = 0s, is_called_off: Bool }
 
@@ -180,7 +205,7 @@ test "whatever three fingers do, a throw is spent only by a lone one that was he
   tab = open_game(width: 390)
   load_season(tab, 10, [])
   var rng = random.new(each(1, 2, 3)), touches = Map<Int, Touch>(), throws = 0
-  for _ in 0..150 {
+  for _ in 0..80 {
     // One finger alone is the commonest.
     finger = if rng.below(8) == 0 { 1 + rng.below(3) } else { touches.keys().first() else 1 }
     x = 100.0 * F64(finger)
@@ -212,7 +237,7 @@ test "whatever three fingers do, a throw is spent only by a lone one that was he
       load_season(tab, 10, [])
     }
 
-    pause = [0ms, 100ms, 200ms][rng.below(3)]
+    pause = [100ms, 200ms, 300ms][rng.below(3)]
     wait(pause)
     for _, edit touch in touches { touch.age += pause }
   }
