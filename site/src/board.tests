@@ -207,8 +207,18 @@ test "in a season the board has the parts of the evening's points, in place of s
   load_season(tab, 10, [])
   throw_at_season_tens_mullet(tab)
   wait(6s)
-  expect points(tab) == "Fish kept 120 Fish released -30 Order 50 Throws left 80 This evening 220"
+  expect points(tab) == "Fish kept 120 Fish released -30 Order 50 Throw bonus 80 This evening 220"
   expect tab.count(css(".award")) == 0
+}
+
+test "a board with throws still to come calls its figures points, and doesn't say that none are left" {
+  set_time_limit(120s)
+  tab = open_game(at: "/?season=10")
+  tab.click("Wide")
+  throw(tab, -45, 0, 0)
+  expect not tab.has_text(css("dialog"), "Throws left")
+  expect points(tab) == "Fish kept 0 Fish released 0 Order 0 Throw bonus 0 This evening 0"
+  expect tab.is_visible(css("dialog *", text: "Points"))
 }
 
 test "the points are for the whole evening so far, and a short supper can earn less than nothing" {
@@ -220,7 +230,7 @@ test "the points are for the whole evening so far, and a short supper can earn l
     if tab.count(css("dialog")) > 0 { tab.click("Back to the pier") }
     throw(tab, 45, 100, 0)
     expect tab.is_visible(headline)
-    expect points(tab) == "Fish kept 50 Fish released -80 Order 0 Throws left 0 This evening -30"
+    expect points(tab) == "Fish kept 50 Fish released -80 Order 0 Throw bonus 0 This evening -30"
   }
 
   tab.click(css("dialog button", text: "Next evening"))
