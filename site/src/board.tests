@@ -1,5 +1,6 @@
 import test_tabs { BrowserTab, css, role, wait }
 import ./net { Mesh }
+import ./season { Move }
 import ./week { Day }
 import ./playing {
   catch_wednesday_bream, catch_wednesday_flounder, is_within, open_game, screen_of, start_throw,
@@ -219,6 +220,29 @@ test "a board with throws still to come calls its figures points, and doesn't sa
   expect not tab.has_text(css("dialog"), "Throws left")
   expect points(tab) == "Fish kept 0 Fish released 0 Order 0 Throw bonus 0 This evening 0"
   expect tab.is_visible(css("dialog *", text: "Points"))
+}
+
+test "after any throw, on any screen, the word Points is in sight by the figures, and none counts throws" {
+  set_time_limit(120s)
+  tab = open_game(width: 390)
+  (spent, is_filled) = each((0, true), (0, false), (2, false), (4, true), (4, false))
+  load_season(tab, 10, List.filled(spent, Move.throw))
+  if is_filled { throw_at_season_tens_mullet(tab) } else { start_throw(tab, -45, 0, 0) }
+  wait(6s)
+  expect not tab.texts(css("dialog"))[0].lower_ascii().contains("throws left")
+  for (width, height) in [
+    (1280, 800), (1024, 560), (844, 390), (667, 375), (390, 800), (360, 640),
+  ] {
+    tab.resize(width, height)
+    wait(250ms)
+    word = tab.bounding_box(css("dialog *", text: "Points"))
+    figures = tab.bounding_box(css(".points"))
+    expect is_within(word, tab.bounding_box(css("dialog")))
+      and is_within(word, screen_of(width, height))
+    expect word.height > 10.0 and not word.overlaps(figures)
+    expect figures.y - 2.0 * word.height < word.y < figures.y + figures.height
+    if is_filled { expect_whole_on_opening(tab, width, height) }
+  }
 }
 
 test "the points are for the whole evening so far, and a short supper can earn less than nothing" {
