@@ -27,7 +27,7 @@ Choose one by a whole number from 1 to 9999. You're offered the lowest that you 
 - **The cove** opens with 43 fish, evenly spaced in length: 11 sardines, 9 bream, 11 mullet, 6 flounder and 6 bass. Each keeps its number all season.
 - **Overnight,** a kept fish is gone for good, and a young one of its kind arrives, at the kind's shortest length and with the next unused number. A released fish swims again, but hasn't grown. The others grow 2 cm, up to their kind's longest.
 - **Orders** name one kind on evenings 1 and 2, two on 3 to 5, and three on 6 and 7. A line asks for 4 sardines, 3 bream, 3 mullet, 2 flounder or 2 bass. Its length is that of the fish at twice that count, longest first, but never under 12 cm. A kind with too few such fish is passed over. The ordered schools meet within reach every 24 seconds.
-- **Points.** A kept fish earns its length, and a released one costs 10. A filled order earns 50, and 20 for each throw left. Only a finished season sets a best for its number.
+- **Points.** A kept fish earns its length, and a released one costs 10. A filled order earns 50, and a throw bonus of 20 for each throw left. Only a finished season sets a best for its number.
 - **"Give it up" only ever replaces the season that its question names.** If another tab replaces the saved season while the question waits, it names the one that's now saved.
 - **It's saved as you go,** and two tabs share it. A throw is spent once it leaves the hand, and catches nothing if you leave before its weights meet the bottom. A saved season that's damaged is dropped, without harm to the week's stars.
 
@@ -85,13 +85,13 @@ Apart from the two checks before a season starts, the proofs cover the rules and
 - **That the address names the season that's on the screen, and none in the week,** and adds no step for the Back button.
 - **That a season is the same by its address as when its number is typed.** Both start it by the same code, and one throw's catch and the screen are compared for two numbers.
 - **That an address with a bad number changes nothing that's saved,** and that a phone shows its message until a throw or a choice.
-- That the board's points, the total and the results show what the rules worked out, and that a phone shows the evening's number and the total with all that a throw needs.
+- That the board's points, the total and the results show what the rules worked out, that the word "Points" is in sight by the board's figures, and that a phone shows the evening's number and the total with all that a throw needs.
 - That the pointer, touch, keys and sliders set the throw that's made.
 - **That a swipe or a second finger calls a touch off, and that this costs no throw.** Drawn gestures of up to three fingers are compared with the rule, and test/touch.py swipes a page that has stalled.
 - That after a throw from the Throw button, putting the haul away leaves the focus on that button, or on "Start again" in its place, and that a held Enter presses neither.
 - That a caught supper is saved as soon as it's in the net, with the throws that it took, even with two tabs playing, and the stars that this earns.
 - That the board, its sentence about the haul, the order and the lists show what the rules worked out, and picture the right kinds of fish.
-- That the board opens with its headline, its first row of fish and its buttons whole, hides no fish off to the side, and says "More below" for as long as there is. That's tried with four hauls, on six screens from 360 by 640 up.
+- That the board opens with its headline, its first row of fish and its buttons whole, hides no fish off to the side, and says "More below" for as long as there is. That's tried with four hauls, on six screens from 360 by 640 up, at the usual font size. With a larger font, a phone may have to scroll the board to see its first row.
 - That on every day a phone shows the cove, the throws left, the meshes and each line of the order together. That's tried at 844 by 390, 667 by 375, 390 by 800 and 360 by 640.
 - That with the browser's font at any size from 16 to 24 px, in a window from 360 wide up, each slider, each mesh and the main button is whole and uncovered, and takes its own click. You may have to scroll down, but the page never scrolls sideways. test/fonts.py tries that in eight usual windows and some 300 drawn ones.
 - That the dotted ring, and the weights in the water, are drawn on the ring that catches fish. The rest of the drawing is checked at a few pixels, and otherwise by eye.

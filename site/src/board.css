@@ -5,7 +5,9 @@ h2 { margin: 0; color: var(--lamp); font-size: 1.7rem; line-height: 1.15 }
 .award { float: right; margin-left: 1rem; color: var(--lamp); font-size: 1.9rem; line-height: 1 }
 .story { margin: 0.3rem 0 1rem; color: var(--mist) }
 
-.points { display: flex; flex-wrap: wrap; gap: 0.3rem; margin: -0.3rem 0 0.8rem }
+.score { display: flex; gap: 0 0.5rem; align-items: center; margin: -0.3rem 0 0.8rem }
+.score p { color: var(--lamp); font-weight: 700; line-height: 1.2 }
+.points { display: flex; flex: auto; flex-wrap: wrap; gap: 0.3rem; margin: 0 }
 .points div { flex: auto; padding: 0.25rem 0.3rem; border-radius: 0.4rem; background: var(--night); line-height: 1.2; text-align: center; white-space: nowrap }
 .points dt { color: var(--mist); font-size: 0.78rem; font-weight: 400 }
 .points dd { margin: 0; font-size: 1.15rem; font-weight: 700 }
@@ -23,7 +25,7 @@ footer { display: flex; flex-wrap: wrap; gap: 0.6rem; justify-content: end; marg
   display: flex;
   flex-wrap: wrap;
   gap: 1rem 2rem;
-  min-height: 4rem;
+  min-height: 3rem;
   max-height: 62dvh;
   padding: 1rem 1.2rem;
   overflow-y: auto;
@@ -108,7 +110,8 @@ li b { display: block; font-size: 0.85rem }
   h2, .award { font-size: 1.3rem }
   .board { --room: min(100svh - 27rem, 58 * 3px); padding: 0.75rem }
   footer button { flex: auto }
-  .points { gap: 2px }
+  .score { flex-wrap: wrap; margin: -0.8rem 0 0.3rem }
+  .points { flex-basis: 100%; gap: 2px }
   .points div { padding-inline: 0 }
   .points dt { font-size: 0.66rem }
 }
@@ -120,9 +123,15 @@ li b { display: block; font-size: 0.85rem }
   .board { --room: calc(100svh - 14.75rem); max-height: none; padding: 0.4rem 0.75rem 0.7rem }
   header { margin-bottom: 0.1rem }
   .haul:has(.points) { --points-height: 1.7rem }
-  .points { margin: 0 0 0.4rem }
+  .score { flex-wrap: nowrap; margin: 0 0 0.4rem }
   .points div { display: flex; gap: 0.4rem; justify-content: center; align-items: baseline; padding: 0.1rem 0.3rem }
   .points dd { font-size: 0.9rem }
+}
+
+/* A large font on a phone wraps the words, which leaves the fish little room. */
+@media (360px <= width < 22.5em) {
+  .score { flex-wrap: wrap }
+  .board { --room: min(100svh - 27rem, 58 * 3px) }
 }
 
 /* A small screen may have room for just one row, which goes to a kind that was caught. */

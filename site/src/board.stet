@@ -44,15 +44,18 @@ view Points(score: Score) {
     ("Fish kept", score.for_kept),
     ("Fish released", score.for_released),
     ("Order", score.for_order),
-    ("Throws left", score.for_throws_left),
+    ("Throw bonus", score.for_throws_left),
     ("This evening", score.points()),
   ]
 
-  <dl class="points" aria-label="The evening's points">
-    for (name, points) in parts key name {
-      <div><dt>{name}</dt><dd>"{points}"</dd></div>
-    }
-  </dl>
+  <div class="score">
+    <p>"Points"</p>
+    <dl class="points" aria-label="The evening's points">
+      for (name, points) in parts key name {
+        <div><dt>{name}</dt><dd>"{points}"</dd></div>
+      }
+    </dl>
+  </div>
 }
 
 fn runs_on_below(board: Element) -> Bool {
