@@ -1,5 +1,5 @@
 #!/usr/bin/env python3
-"""The rule for a touch holds on a page that's too busy to hear each move as it's made."""
+"""The rule for a touch holds on a page that hears a finger's moves late, or misses its lifting."""
 import sys
 import time
 
@@ -27,8 +27,22 @@ def throws_left_after(tab, still_seconds):
     return tab.evaluate("document.querySelector('.throws').innerText")
 
 
+def throw_after_unheard_lift(tab):
+    """A page that's left with a finger on the cove, and then gone back to, may never hear it lift."""
+    tab.open_season(10)
+    tab.evaluate("addEventListener('pointerup', event => event.stopPropagation(), { capture: true, once: true })")
+    touch(tab, "touchStart", time.time(), 350)
+    touch(tab, "touchMove", time.time(), 250)
+    touch(tab, "touchEnd", time.time())
+    touch(tab, "touchStart", time.time(), 350)
+    tab.wait_for_text("Let go when the ring turns gold.")
+    touch(tab, "touchEnd", time.time() + 0.25)
+    tab.wait_for_text("4 throws left")
+
+
 with Tab() as tab:
     tab.resize(390, 800)
     tab.call("Emulation.setTouchEmulationEnabled", enabled=True)
     assert throws_left_after(tab, still_seconds=0.3) == "4 throws left"
     assert throws_left_after(tab, still_seconds=0.0) == "5 throws left"
+    throw_after_unheard_lift(tab)

@@ -80,6 +80,8 @@ pub fn press(pointer: Int, place: Point, time: F64, touched: Point?) {
   @aim = @aim.toward(place)
 }
 
+pub fn forget_fingers() { @fingers = Set() }
+
 pub fn call_off_if_swiped(pointer: Int, spot: Point, time: F64) {
   if @windup is some(held) and held.pointer == pointer and held.is_swipe(spot, time) { call_off() }
 }

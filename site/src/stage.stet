@@ -47,8 +47,15 @@ fn is_over_cove(event: PointerEvent) -> Bool {
   0.0 <= event.x <= event.width and 0.0 <= event.y <= event.height
 }
 
+fn in_full(event: PointerEvent) -> browser.PointerEvent? {
+  browser.event_of(event.handle)?.as<browser.PointerEvent>()
+}
+
 fn press(event: PointerEvent) {
   if event.button != 0 { return }
+
+  // No other finger is on the screen, even if the page was away and never heard one lift.
+  if event.touch and in_full(event)?.is_primary == true { game.forget_fingers() }
   touched = if event.touch { some(Point { x: event.client_x, y: event.client_y }) } else { none }
   game.press(event.id, water_under(event), event.time_stamp, touched)
 }
@@ -62,7 +69,7 @@ fn drag(event: PointerEvent) {
 // its time, unless the browser won't give them.
 fn path_of(event: PointerEvent) -> List<(Point, F64)> {
   latest = (Point { x: event.client_x, y: event.client_y }, event.time_stamp)
-  merged = browser.event_of(event.handle)?.as<browser.PointerEvent>() else return [latest]
+  merged = in_full(event) else return [latest]
   moves = merged.get_coalesced_events() catch _ { return [latest] }
   moves.map(move => (Point { x: move.client_x, y: move.client_y }, move.time_stamp)) + [latest]
 }
