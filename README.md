@@ -52,7 +52,7 @@ These are proved, in the rules' files in site/src.
 - **An escape is told by the way that the fish went.** One that ends outside the ring "dived out under the weights" if it was below them when it last left, whatever its size. Any other that fits the mesh "slipped through the mesh", even if it's still inside the ring. One that's too big for the mesh is never counted as slipping through. That it really can't is only tested.
 - Recording a result leaves the day's best as the fewer of that result and its earlier best, and changes no other day. A saved number below one counts as no result.
 - If the fish start short of the far shallows, 15 m out, none ever swims beyond them.
-- A press of under a quarter of a second, by the times of its own events, isn't a throw. A longer one is, once its spin has begun to rise, unless it has been called off. A mouse is never taken for a swipe, and nor is a move that comes after the first quarter of a second.
+- A press of under a quarter of a second, by the times of its own events, isn't a throw. A longer one is, once its spin has begun to rise, unless it has been called off. A press that isn't marked as a finger's is never taken for a swipe, and nor is a move after the first quarter of a second. Telling a finger from a mouse is only tested.
 
 These are proved of a season, whatever its number and whatever is caught.
 
@@ -62,7 +62,7 @@ These are proved of a season, whatever its number and whatever is caught.
 - No move takes back a throw or an evening, or changes a fish that has been landed that evening. Each haul needs a throw of its own. The next evening comes only once the order is filled or five throws are spent.
 - A season is saved as its list of moves: throws, hauls and nights. Reading the list gives the season just as its last move left it, and a move that's refused changes nothing.
 - Recording a finished season leaves its number's best as the higher of its total and the earlier best, and changes no other. An unfinished one changes nothing. The number that's offered is the lowest with no best, if there is one.
-- **An address never starts a season in place of one with the same number,** finished or not. It's judged to lead back to the saved season exactly when it has that season's number. Reading the address and the save, and showing the season, are only tested.
+- An address never starts a season in place of the one that its tab takes to be saved, if that has the same number, finished or not. It's judged to lead back to that season exactly when it has its number. Reading the address and the newest save, and showing the season, are only tested.
 - The page never starts a season without first checking whether the one that it means to replace may go. That the check asks you about an unfinished season, by its number, is only tested. So is starting nothing if another season has been saved in its place.
 
 The season's rules rest on four things that are only tested.
@@ -127,8 +127,15 @@ For an address:
 - The first `season` counts, and one with no `=` is empty. All else after the path is taken off the address, in the week too.
 - A click on the day that's already open counts as choosing it, and puts away the message about a bad number. Another tab's moves don't.
 
+## Known faults
+
+REVIEWS.md has the steps for each.
+
+- A page that the Back button restores carries on with a net that was out, and a reload may then open what its tab played later, unless its address names a season.
+- With two tabs open, a new tab doesn't always open on what was chosen last.
+
 ## The code
 
-In site/src, the rules have no vars or views: fish, order, ledger, space, aim, windup, net, swimming, plan, week, evening, haul and progress, and for a season, stock, kitchen, almanac, score, season, logbook, bests and link. game.stet has the game's state, saves.stet what the browser keeps of seasons, address.stet reads and writes the page's address, request.stet starts the season that's typed or opened, picture/ draws on the canvases, speaker.stet makes the sounds, and the other files are the parts of the page.
+In site/src, the rules have no vars or views: fish, order, ledger, space, aim, windup, net, swimming, plan, week, evening, haul and progress, and for a season, stock, kitchen, almanac, score, season, logbook, bests and link. game.stet has the game's state, saves.stet what the browser keeps of seasons, address.stet reads and writes the page's address, request.stet starts the season that's typed or opened, picture/ draws on the canvases, speaker.stet makes the sounds, and the other files are the parts of the page. The scripts in test/ drive the built site in Chromium, for what a page test can't set up.
 
 Of Stet's parts it uses the look, icons, dialog, shortcuts and extra/data_table. It leaves out tabs, since arrowing along the days would abandon an evening; toasts, since a caption on the picture, such as the one about a bad address, stays for as long as it's true; and tooltips, since all that a tip could say about a fish is in the full list.

@@ -36,7 +36,7 @@ task grant_request {
   if request.is_by_address and leads_back(request.number, saved) {
     game.resume_season()
   } else if await may_replace(saved, request) {
-    // If that's no longer the saved season, this tab has just found out, and so it starts over.
+    // If that's no longer the saved season, this tab has just found out, and this task restarts.
     if not game.start_season(request.number, saved) { return }
     if not request.is_by_address {
       @typed_starts += 1
