@@ -229,6 +229,19 @@ test "an address that takes the place of a damaged season says that it was dropp
   expect not tab.is_visible("The saved season was damaged, so it has been dropped.")
 }
 
+test "a season that's damaged while an address asks about it is dropped, and that's told until a reload" {
+  tab = open_game(at: "/?season=3")
+  tab.visit("/?season=5")
+  expect tab.is_visible("Give up season 3?")
+  tab.store(:local, "season", "damaged")
+  expect standing(tab) == opening(5) and tab.count(css("dialog")) == 0
+  expect tab.is_visible("The saved season was damaged, so it has been dropped.")
+  tab.click("Throw")
+  expect tab.is_visible("The saved season was damaged, so it has been dropped.")
+  tab.reload()
+  expect not tab.is_visible("The saved season was damaged, so it has been dropped.")
+}
+
 test "a season that's opened by its address still needs a browser that saves" {
   tab = open_game()
   tab.set_storage_full(true)
@@ -296,5 +309,21 @@ test "the message about a bad number goes once a day or a season is chosen, and 
   choice = each("Monday", "Friday", "Back to season 3, evening 1", "Start season")
   tab.click(choice)
   if choice == "Start season" { tab.click("Give it up") }
+  expect not tab.is_visible(refusal)
+}
+
+test "the message about a bad number outlasts a click on the water, and a wind-up that's called off" {
+  tab = open_game(at: "/?season=abc")
+  tab.point_at(css(".cove"), 500.0, 350.0)
+  tab.pointer_down()
+  tab.pointer_up()
+  expect tab.is_visible(refusal)
+  tab.pointer_down()
+  wait(750ms)
+  expect tab.is_visible("Let go when the ring turns gold.")
+  tab.press("escape")
+  tab.pointer_up()
+  expect tab.is_visible(refusal)
+  tab.press("t")
   expect not tab.is_visible(refusal)
 }

@@ -1,5 +1,5 @@
-import test_tabs { wait }
-import ./playing { color_of, open_game, readings, throw }
+import test_tabs { BrowserTab, css, wait }
+import ./playing { color_of, open_game, readings, throw, throw_at_season_tens_mullet }
 
 with test_tabs
 
@@ -52,4 +52,23 @@ test "a double click on Start again doesn't go on to throw" {
   wait(1s)
   tab.double_click("Start again")
   expect tab.is_visible("5 throws left")
+}
+
+fn settings(tab: BrowserTab) -> List<Text> {
+  sliders = ["Direction", "Strength", "Spin"].map(name => tab.value(name))
+  sliders + tab.texts(css(".segmented [aria-pressed=true]"))
+}
+
+test "the sliders and the mesh stay as they're set from one evening to the next, until a reload" {
+  set_time_limit(120s)
+  tab = open_game(at: "/?season=10")
+  throw_at_season_tens_mullet(tab)
+  wait(6s)
+  for choice in ["Next evening", "Friday"] {
+    tab.click(choice)
+    expect settings(tab) == ["13", "91", "52", "Wide"]
+  }
+
+  tab.reload()
+  expect tab.is_visible("Monday's supper") and settings(tab) == ["0", "50", "45", "Medium"]
 }

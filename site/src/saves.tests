@@ -165,3 +165,30 @@ test "a throw that the browser won't save isn't made, so no reload can win it ba
   tab.reload()
   expect tab.is_visible("4 throws left")
 }
+
+test "a new tab opens on all that an earlier visit saved" {
+  earlier = open_game()
+  earlier.store(:local, "progress", `{"fewest_throws":{"monday":1,"tuesday":4}}`)
+  earlier.store(:local, "bests", `{"totals":[[1,1500],[2,900]]}`)
+  earlier.store(:local, "muted", "true")
+  earlier.store(:local, "in-season", "true")
+  earlier.store(:local, "season", `{"id":"t","number":10,"moves":["throw",{"land":[29,25]}]}`)
+  tab = open_game()
+  expect tab.address() == "/?season=10"
+  expect standing(tab)
+    == "Season 10, evening 1 of 7; Total 82; 4 throws left; Swimming 41; Kept 2; Released 0"
+  expect tab.texts(css(".supper li :is(b, strong)")) == ["3 mullet", "2 of 3"]
+  expect tab.texts(css(".stars")).join(" ") == "★★★ ★☆☆ ☆☆☆ ☆☆☆ ☆☆☆ ☆☆☆ ☆☆☆"
+  expect tab.attribute("Mute", "aria-pressed") == "true" and tab.value("Season number") == "3"
+}
+
+test "a new tab opens on the week or the season, as another tab last chose" {
+  first = open_game(at: "/?season=10")
+  first.click("Friday")
+  second = open_game()
+  expect second.is_visible("Monday's supper")
+  second.click("Back to season 10, evening 1")
+  third = open_game()
+  expect third.is_visible("Season 10, evening 1 of 7") and third.address() == "/?season=10"
+  expect first.is_visible("Friday's supper") and first.address() == "/"
+}

@@ -159,3 +159,23 @@ test "a tab that hasn't heard of an unfinished season still asks before it repla
   start_season(tab, "5")
   expect saved_number(tab) == 7 and tab.texts(css("dialog h2")) == ["Give up season 7?"]
 }
+
+test "a question that waits goes on to name a finished season, whose best is then kept" {
+  tab = open_game(at: "/?season=3")
+  start_season(tab, "5")
+  expect tab.is_visible("Give up season 3?")
+  expect tab.is_visible("It's on evening 1, and only a finished season sets a best.")
+  save_elsewhere(tab, "other", Elsewhere { number: 7, stage: :finished, is_heard: true })
+  expect tab.is_visible("Give up season 7?")
+  expect tab.is_visible("It's finished, and its best will be kept.")
+  tab.click("Give it up")
+  expect tab.is_visible("Season 5, evening 1 of 7")
+  expect tab.stored(:local, "bests") == `{"totals":[[7,0]]}`
+}
+
+test "a double click on Start season starts one season, and doesn't go on to the one that's offered" {
+  tab = open_game(height: 1200)
+  tab.type("Season number", "5")
+  tab.double_click("Start season")
+  expect tab.is_visible("Season 5, evening 1 of 7") and tab.count(css("dialog")) == 0
+}

@@ -185,6 +185,34 @@ test "a finger that has rested on the cove since the net was out makes another a
   }
 }
 
+test "a second finger puts the spin back and leaves the aim, and T still throws under both" {
+  tab = open_phone()
+  (x, y) = on_cove(tab, 936.0, 354.0)
+  tab.finger_down(cove, x, y)
+  wait(750ms)
+  expect tab.value("Spin") != "45"
+  tab.finger_down(cove, 100.0, 250.0, finger: 2)
+  expect readings(tab)[..2] == ["14° right", "8.2 m"] and tab.value("Spin") == "45"
+  expect tab.is_visible("5 throws left")
+  tab.press("t")
+  expect tab.is_visible("4 throws left")
+  for finger in [1, 2] { tab.finger_up(finger: finger) }
+  expect tab.is_visible("4 throws left")
+}
+
+test "a finger neither aims nor calls off a wind-up that the mouse has" {
+  tab = open_phone()
+  press_on_water(tab)
+  wait(500ms)
+  tab.finger_down(cove, 100.0, 250.0)
+  wait(500ms)
+  tab.finger_up()
+  expect readings(tab)[0] == "14° right" and tab.is_visible("5 throws left")
+  expect tab.is_visible("Let go when the ring turns gold.")
+  tab.pointer_up()
+  expect tab.is_visible("4 throws left")
+}
+
 test "a swipe costs no throw in the week either" {
   tab = open_phone(at: "/")
   tab.finger_down(cove, 200.0, 300.0)
