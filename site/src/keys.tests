@@ -1,4 +1,4 @@
-import test_tabs { BrowserTab, wait }
+import test_tabs { BrowserTab, css, wait }
 import ./playing { open_game, readings }
 
 with test_tabs
@@ -150,4 +150,20 @@ test "after a throw by T the focus goes back where it was, and a held Enter does
   expect tab.is_focused("On to Tuesday")
   hold_enter(tab)
   expect tab.is_focused("Monday, caught in 1 throw") and tab.is_visible("Tuesday's supper")
+}
+
+test "the example in README.md runs as shown" {
+  set_time_limit(120s)
+  tab = open_game()
+  tab.click("Wednesday")
+  for (key, times) in [("3", 1), ("left", 12), ("down", 1), ("d", 7)] {
+    for _ in 0..times { tab.press(key) }
+  }
+
+  expect readings(tab) == ["24° left", "7.8 m", "a full circle", "holds over 30 cm"]
+  wait(each(0s, 17s))
+  tab.press("t")
+  wait(6s)
+  expect tab.texts(css(".rank[aria-label=Flounder] :is(header p, li)"))
+    == ["2 of 2 in the basket", "39 kept", "34 kept"]
 }

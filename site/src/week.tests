@@ -49,6 +49,21 @@ test "the same throw at the same moment always catches the same fish" {
   expect play(edit evening, perfect_throw(day).0, mesh, step: 0.02).caught == caught
 }
 
+test "the throw in README.md's example keeps the same two flounder, whenever it's made" {
+  set_time_limit(120s)
+  step = each(0.02, tick, 1.0 / 144.0)
+  var evening = Evening(Day.wednesday.plan())
+
+  // The pause doesn't divide a lap, so the throws find the schools all round their routes.
+  for pauses in 0..40 {
+    while evening.seconds < 3.1 * F64(pauses) { evening.step(step) }
+    var tried = copy evening
+    _ = play(edit tried, Aim { direction: -24, strength: 47, spin: 66 }, :wide, step: step)
+    kept = tried.ledger.listed_as(:kept).filter(fish => fish.kind == :flounder)
+    expect kept.map(fish => fish.length).sorted() == [34, 39]
+  }
+}
+
 test "an evening starts with every fish of its schools, from each kind's longest to its shortest" {
   plan = each(Day.all).plan()
   fish = Evening(plan).ledger.listed_as(:swimming)
