@@ -1,4 +1,5 @@
 // The bar of sliders under the picture.
+import ./aiming
 import ./game
 import ./net { Mesh }
 
@@ -40,7 +41,7 @@ fn move_on() {
 }
 
 pub view Controls() {
-  aim = game.aim
+  aim = aiming.aim
 
   <section class="controls" aria-label="The throw">
     <Slider
@@ -49,19 +50,19 @@ pub view Controls() {
       low={-45}
       high={45}
       setting={aim.direction}
-      on.nudge={game.nudge(direction: value)}
+      on.nudge={aiming.nudge(direction: value)}
     />
     <Slider
       name="Strength"
       reading="{aim.distance().to_fixed(1)} m"
       setting={aim.strength}
-      on.nudge={game.nudge(strength: value)}
+      on.nudge={aiming.nudge(strength: value)}
     />
     <Slider
       name="Spin"
       reading={aim.opening().label}
       setting={aim.spin}
-      on.nudge={game.nudge(spin: value)}
+      on.nudge={aiming.nudge(spin: value)}
     />
     <MeshChoice/>
     if game.is_over and game.season is not none {
@@ -99,10 +100,10 @@ view Slider(name: Str, reading: Str, setting: Int, low: Int = 0, high: Int = 100
 
 view MeshChoice() {
   <div class="setting">
-    <p>"Mesh" <b>"holds over {game.mesh.gap} cm"</b></p>
+    <p>"Mesh" <b>"holds over {aiming.mesh.gap} cm"</b></p>
     <div class="segmented" role="group" aria-label="Mesh">
       for mesh in Mesh.all {
-        <button aria-pressed={mesh == game.mesh} on.click={game.choose_mesh(mesh)}>
+        <button aria-pressed={mesh == aiming.mesh} on.click={aiming.choose_mesh(mesh)}>
           {mesh.label}
         </button>
       }

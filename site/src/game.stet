@@ -1,18 +1,16 @@
 // The page's state, and the only code that changes it.
 import storage
 import ./address
-import ./aim { Aim }
+import ./aiming
 import ./almanac { SeasonNumber }
 import ./evening { Evening, throws_allowed }
 import ./haul { Haul }
 import ./logbook { Bookmark }
-import ./net { Mesh }
 import ./progress { Progress, Throws }
 import ./saves
 import ./season { Move }
-import ./space { Point, mix }
+import ./space { mix }
 import ./week { Day }
-import ./windup { Windup }
 
 const longest_step = 0.02
 
@@ -26,12 +24,6 @@ pub var bookmark: Bookmark? = if saves.was_in_season { saves.bookmark } else { n
 pub live season = if @bookmark is none { none } else { saves.season }
 
 pub var evening = @season?.resume() else Evening(@day.plan())
-pub var aim = Aim {}
-pub var mesh = Mesh.medium
-var windup: Windup? = none
-
-// Every finger that's on the cove, even one that has been called off or came while the net was out.
-var fingers = Set<Int>()
 
 pub var is_showing_results = false
 
@@ -43,7 +35,6 @@ pub var dusk = 0.0
 
 pub live plan = @season?.plan() else @day.plan()
 pub live onward: Text = if @season?.is_finished() == true { "See results" } else { "Next evening" }
-pub live is_winding = @windup?.spin() is not none
 
 // The evening changes with every frame, so the views follow just these parts of it.
 pub live ledger = @evening.ledger
@@ -52,60 +43,19 @@ pub live can_throw = @evening.can_throw()
 pub live is_over = @evening.phase is :aiming | :laid_out(_) and not @evening.wants_another_throw()
 pub live haul = if @evening.phase is :laid_out(cast) { some(Haul.of(cast, @ledger)) } else { none }
 
-pub fn nudge(direction: Int = 0, strength: Int = 0, spin: Int = 0) {
-  @aim = @aim.nudged(direction: direction, strength: strength, spin: spin)
-}
-
-pub fn choose_mesh(chosen: Mesh) { @mesh = chosen }
-
 pub fn throw() {
-  @windup = none
+  aiming.end_windup()
   if not @evening.can_throw() { return }
   address.forget_refusal()
-  @evening.throw(@aim, @mesh)
+  @evening.throw(aiming.aim, aiming.mesh)
   @own_throw = @evening.throws
   save_move(:throw)
-}
-
-// A finger has the net only while it's alone on the cove, since two are a pinch.
-pub fn press(pointer: Int, place: Point, time: F64, touched: Point?) {
-  if touched is not none {
-    @fingers.add(pointer)
-    if @windup?.touched is not none { call_off() }
-    if @fingers.size > 1 { return }
-  }
-
-  if not @can_throw or @windup is not none { return }
-  @windup = Windup { pointer, spin_before: @aim.spin, pressed_at: time, touched }
-  @aim = @aim.toward(place)
-}
-
-pub fn forget_fingers() { @fingers = Set() }
-
-pub fn call_off_if_swiped(pointer: Int, spot: Point, time: F64) {
-  if @windup is some(held) and held.pointer == pointer and held.is_swipe(spot, time) { call_off() }
-}
-
-pub fn drag(pointer: Int, place: Point) {
-  if @windup?.pointer == pointer { @aim = @aim.toward(place) }
-}
-
-pub fn let_go(pointer: Int, is_over_cove: Bool, time: F64) {
-  @fingers.swap_remove(pointer)
-  held = @windup else return
-  if held.pointer != pointer { return }
-  if is_over_cove and held.is_throw(time) { throw() } else { call_off() }
-}
-
-pub fn call_off() {
-  if @windup is some(windup) { @aim.spin = windup.spin_before }
-  @windup = none
 }
 
 pub fn gather_net() { @evening.gather_net() }
 
 pub fn start(chosen: Day) {
-  call_off()
+  aiming.call_off()
   @day = chosen
   close_results()
   @bookmark = none
@@ -123,7 +73,7 @@ pub fn start_season(number: SeasonNumber, replaced: Bookmark?) -> Bool {
 // Any net that's out is left behind. With no season to go to, this goes back to the week.
 pub fn resume_season() {
   saved_season = saves.season else return start(@day)
-  call_off()
+  aiming.call_off()
   close_results()
   @bookmark = saves.bookmark
   @evening = saved_season.resume()
@@ -179,7 +129,5 @@ fn save_result(played: Day, throws_taken: Throws) {
 
 pub fn advance(seconds: F64) {
   advance_evening(seconds)
-  if edit @windup is some(windup) { windup.seconds += seconds }
-  if @windup?.spin() is some(spin) { @aim.spin = spin }
   @dusk = mix(@dusk, F64(@evening.throws) / F64(throws_allowed), min(1.0, seconds * 0.7))
 }

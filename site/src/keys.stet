@@ -1,5 +1,6 @@
 // The keyboard's way to play.
 import widgets/shortcuts { Command }
+import ./aiming
 import ./game
 import ./net { Mesh }
 
@@ -24,11 +25,11 @@ var listener = shortcuts.Listener()
 pub fn press(event: KeyEvent) {
   move = @listener.press(event, commands) else return
   match move {
-    :turn(degrees) => game.nudge(direction: degrees)
-    :reach(percent) => game.nudge(strength: percent)
-    :spin(percent) => game.nudge(spin: percent)
-    :choose(mesh) => game.choose_mesh(mesh)
+    :turn(degrees) => aiming.nudge(direction: degrees)
+    :reach(percent) => aiming.nudge(strength: percent)
+    :spin(percent) => aiming.nudge(spin: percent)
+    :choose(mesh) => aiming.choose_mesh(mesh)
     :throw => game.throw()
-    :hold_back => game.call_off()
+    :hold_back => aiming.call_off()
   }
 }

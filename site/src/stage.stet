@@ -1,8 +1,10 @@
 // The canvas that shows the cove, and the loop that keeps it moving.
 import browser
 import ./address
+import ./aiming
 import ./evening { throws_allowed }
 import ./game
+import ./hand { Finger }
 import ./picture/camera
 import ./picture/cutaway
 import ./picture/scene
@@ -17,11 +19,13 @@ fn animate(canvas: HTMLCanvasElement) {
   var last_frame = await Window.next_frame()
   loop {
     now = await Window.next_frame()
-    game.advance(min(now - last_frame, longest_frame_ms) / 1000.0)
+    seconds = min(now - last_frame, longest_frame_ms) / 1000.0
     last_frame = now
+    game.advance(seconds)
+    aiming.wind_up(seconds)
     scale = F64(canvas.width) / camera.width
     pen.set_transform(scale, 0, 0, scale, 0, 0)
-    scene.draw(pen, game.evening, game.aim, game.is_winding, game.dusk)
+    scene.draw(pen, game.evening, aiming.aim, aiming.is_winding, game.dusk)
   }
 }
 
@@ -29,7 +33,7 @@ fn animate_cutaway(canvas: HTMLCanvasElement) {
   pen = canvas.get_context("2d") else return
   loop {
     _ = await Window.next_frame()
-    cutaway.draw(pen, game.evening, game.aim)
+    cutaway.draw(pen, game.evening, aiming.aim)
   }
 }
 
@@ -51,18 +55,10 @@ fn in_full(event: PointerEvent) -> browser.PointerEvent? {
   browser.event_of(event.handle)?.as<browser.PointerEvent>()
 }
 
-fn press(event: PointerEvent) {
-  if event.button != 0 { return }
-
-  // No other finger is on the screen, even if the page was away and never heard one lift.
-  if event.touch and in_full(event)?.is_primary == true { game.forget_fingers() }
-  touched = if event.touch { some(Point { x: event.client_x, y: event.client_y }) } else { none }
-  game.press(event.id, water_under(event), event.time_stamp, touched)
-}
-
-fn drag(event: PointerEvent) {
-  for (spot, time) in path_of(event) { game.call_off_if_swiped(event.id, spot, time) }
-  game.drag(event.id, water_under(event))
+fn finger_of(event: PointerEvent) -> Finger? {
+  if not event.touch { return none }
+  spot = Point { x: event.client_x, y: event.client_y }
+  Finger { spot, is_alone_on_screen: in_full(event)?.is_primary == true }
 }
 
 // A busy page hears many moves as one, too late to tell a swipe by. So this has each of them, with
@@ -74,11 +70,23 @@ fn path_of(event: PointerEvent) -> List<(Point, F64)> {
   moves.map(move => (Point { x: move.client_x, y: move.client_y }, move.time_stamp)) + [latest]
 }
 
+// These only read the browser's events. What a press or a touch does is in hand.stet.
+fn press(event: PointerEvent) {
+  if event.button != 0 { return }
+  aiming.press(event.id, water_under(event), event.time_stamp, finger_of(event), game.can_throw)
+}
+
+fn drag(event: PointerEvent) { aiming.drag(event.id, water_under(event), path_of(event)) }
+
+fn let_go(event: PointerEvent, is_over_cove: Bool) {
+  if aiming.let_go(event.id, is_over_cove, event.time_stamp) { game.throw() }
+}
+
 // A button that's let go in another window is never reported.
 task call_off_on_blur {
   loop {
     await Window.wait_for(["blur"])
-    game.call_off()
+    aiming.call_off()
   }
 }
 
@@ -91,7 +99,7 @@ live prompt: Text = match game.evening.phase {
   _ if game.is_over and game.ledger.is_order_filled() => "Supper is in the basket."
   _ if game.is_over and game.season is not none => "The light has gone, and supper is short."
   _ if game.is_over => "It's too dark to throw again."
-  _ if game.is_winding => "Let go when the ring turns gold."
+  _ if aiming.is_winding => "Let go when the ring turns gold."
   else => "Press and hold on the water, just ahead of the fish."
 }
 
@@ -139,8 +147,8 @@ view Cove() {
     aria-label="The cove"
     on.pointerdown={press(event)}
     on.pointermove={drag(event)}
-    on.pointerup={game.let_go(event.id, is_over_cove(event), event.time_stamp)}
-    on.pointercancel={game.let_go(event.id, false, event.time_stamp)}
+    on.pointerup={let_go(event, is_over_cove(event))}
+    on.pointercancel={let_go(event, false)}
     on.contextmenu={event.prevent_default()}
     on.mount={await animate(element)}
   ></canvas>
