@@ -53,15 +53,7 @@ view Page() {
       <Seasons/>
     </aside>
     if game.haul is some(haul) { <Board haul={haul}/> }
-    if game.is_showing_results and game.season is some(season) {
-      <Results
-        season={season}
-        on.close={
-          game.close_results()
-          Window.focus("next-move")
-        }
-      />
-    }
+    if results.is_open and game.season is some(season) { <Results season={season}/> }
     <dialog.ConfirmDialog/>
   </main>
 }

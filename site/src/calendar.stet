@@ -2,10 +2,11 @@
 import ./address
 import ./game
 import ./progress { Throws, stars_for }
+import ./saves
 import ./week { Day }
 
 pub view Calendar() {
-  caught = Day.all.count(day => game.results.best(day) is not none)
+  caught = Day.all.count(day => saves.progress.best(day) is not none)
 
   <section aria-label="The week">
     <header>
@@ -13,7 +14,7 @@ pub view Calendar() {
       <p>"{caught} of {Day.all.size} suppers caught"</p>
     </header>
     <div class="days">
-      for day in Day.all { <DayButton day={day} best={game.results.best(day)}/> }
+      for day in Day.all { <DayButton day={day} best={saves.progress.best(day)}/> }
     </div>
   </section>
 }

@@ -1,5 +1,6 @@
 // The bar of sliders under the picture.
 import ./aiming
+import ./focus
 import ./game
 import ./net { Mesh }
 
@@ -19,7 +20,7 @@ task return_focus {
   await until game.haul is not none or game.can_throw
   if game.haul is not none {
     await until game.haul is none
-    Window.focus("next-move")
+    focus.go_to_next_move()
   }
 
   @is_focus_owed = false
@@ -32,12 +33,12 @@ fn throw_from_button() {
 
 fn start_again() {
   game.start(game.day)
-  Window.focus("next-move")
+  focus.go_to_next_move()
 }
 
 fn move_on() {
   game.move_on()
-  Window.focus("next-move")
+  focus.go_to_next_move()
 }
 
 pub view Controls() {
@@ -66,12 +67,14 @@ pub view Controls() {
     />
     <MeshChoice/>
     if game.is_over and game.season is not none {
-      <button id="next-move" class="primary onward" on.click={move_on()}>{game.onward}</button>
+      <button id={focus.next_move} class="primary onward" on.click={move_on()}>
+        {game.onward}
+      </button>
     } else if game.is_over {
-      <button id="next-move" class="primary" on.click={start_again()}>"Start again"</button>
+      <button id={focus.next_move} class="primary" on.click={start_again()}>"Start again"</button>
     } else {
       <button
-        id="next-move"
+        id={focus.next_move}
         class="primary"
         disabled={not game.can_throw}
         on.click={throw_from_button()}

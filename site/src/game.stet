@@ -1,23 +1,18 @@
 // The page's state, and the only code that changes it.
-import storage
 import ./address
 import ./aiming
 import ./almanac { SeasonNumber }
-import ./evening { Evening, throws_allowed }
+import ./evening { Evening }
 import ./haul { Haul }
 import ./logbook { Bookmark }
-import ./progress { Progress, Throws }
+import ./results
 import ./saves
 import ./season { Move }
-import ./space { mix }
 import ./week { Day }
 
 const longest_step = 0.02
 
-live saved = storage.slot("progress", Progress {})
-pub live results = @saved.value
-
-pub var day = @results.first_open_day()
+pub var day = saves.progress.first_open_day()
 
 // This is none while the week is being played.
 pub var bookmark: Bookmark? = if saves.was_in_season { saves.bookmark } else { none }
@@ -25,13 +20,8 @@ pub live season = if @bookmark is none { none } else { saves.season }
 
 pub var evening = @season?.resume() else Evening(@day.plan())
 
-pub var is_showing_results = false
-
 // Which of the evening's throws was made here last, since another tab may have thrown after it.
 pub var own_throw = 0
-
-// The sun sinks a little with each throw. This follows it smoothly, from 0 to 1.
-pub var dusk = 0.0
 
 pub live plan = @season?.plan() else @day.plan()
 pub live onward: Text = if @season?.is_finished() == true { "See results" } else { "Next evening" }
@@ -57,7 +47,7 @@ pub fn gather_net() { @evening.gather_net() }
 pub fn start(chosen: Day) {
   aiming.call_off()
   @day = chosen
-  close_results()
+  results.close()
   @bookmark = none
   @evening = Evening(chosen.plan())
 }
@@ -74,7 +64,7 @@ pub fn start_season(number: SeasonNumber, replaced: Bookmark?) -> Bool {
 pub fn resume_season() {
   saved_season = saves.season else return start(@day)
   aiming.call_off()
-  close_results()
+  results.close()
   @bookmark = saves.bookmark
   @evening = saved_season.resume()
 }
@@ -105,13 +95,11 @@ pub fn move_on() {
   was_finished = @season?.is_finished() == true
   gather_net()
   if @season?.is_settled() == false { save_move(:move_on) }
-  @is_showing_results = was_finished and @season?.is_settled() == true
+  if was_finished and @season?.is_settled() == true { results.open() }
 }
 
-pub fn close_results() { @is_showing_results = false }
-
 // A long frame is cut into short steps, so that fish behave alike on a slow screen and a fast one.
-fn advance_evening(seconds: F64) {
+pub fn advance(seconds: F64) {
   was_filled = @evening.ledger.is_order_filled()
   was_out = @evening.phase is :casting(_)
   steps = (seconds / longest_step).ceil().to_int_clamped()
@@ -119,15 +107,6 @@ fn advance_evening(seconds: F64) {
   if @bookmark is not none {
     if was_out and @evening.phase is :hauling(cast, _) { save_move(:land(cast.caught)) }
   } else if @evening.ledger.is_order_filled() and not was_filled {
-    save_result(@day, @evening.throws)
+    saves.record_supper(@day, @evening.throws)
   }
-}
-
-fn save_result(played: Day, throws_taken: Throws) {
-  @saved.change(it => it.record(played, throws_taken))
-}
-
-pub fn advance(seconds: F64) {
-  advance_evening(seconds)
-  @dusk = mix(@dusk, F64(@evening.throws) / F64(throws_allowed), min(1.0, seconds * 0.7))
 }

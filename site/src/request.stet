@@ -2,6 +2,7 @@
 import widgets/dialog
 import ./address
 import ./almanac { SeasonNumber }
+import ./focus
 import ./game
 import ./link { leads_back }
 import ./logbook { Bookmark }
@@ -40,7 +41,7 @@ task grant_request {
     if not game.start_season(request.number, saved) { return }
     if not request.is_by_address {
       @typed_starts += 1
-      Window.focus("next-move")
+      focus.go_to_next_move()
     } else if was_damaged {
       @in_place_of_damage = saves.bookmark
     }

@@ -2,13 +2,24 @@
 import fields
 import extra/data_table
 import widgets/dialog
+import ./focus
 import ./saves
 import ./season { Season }
 
 pub data EveningRow { evening: Int, kept: Int, released: Int, points: Int }
 pub EveningRow is fields.Fields
 
-pub view Results(season: Season, on.close) {
+pub var is_open = false
+
+pub fn open() { @is_open = true }
+pub fn close() { @is_open = false }
+
+fn put_away() {
+  close()
+  focus.go_to_next_move()
+}
+
+pub view Results(season: Season) {
   live scores = season.past + [season.tonight()]
   live rows = List.filled_by(@scores.size, i => {
     score = @scores[i]
@@ -28,10 +39,10 @@ pub view Results(season: Season, on.close) {
   ]
   live table = data_table.table(@rows, row => "{row.evening}", @columns)
 
-  <dialog.Dialog class="results" aria-label="The season's results" on.close={on.close()}>
+  <dialog.Dialog class="results" aria-label="The season's results" on.close={put_away()}>
     <header>
       <h2>"Season {season.number} is over"</h2>
-      <button on.click={on.close()}>"Close"</button>
+      <button on.click={put_away()}>"Close"</button>
     </header>
     <p class="sums">
       <span>"Total " <b>{season.total().with_commas()}</b></span>

@@ -1,4 +1,4 @@
-// What the browser keeps of seasons. Every tab reads and writes the same logbook.
+// What the browser keeps of the week and of seasons. Every tab reads and writes the same logbook.
 import page
 import storage
 import ./address
@@ -6,11 +6,14 @@ import ./almanac { SeasonNumber }
 import ./bests { Bests }
 import ./game
 import ./logbook { Bookmark, Logbook }
+import ./progress { Progress, Throws }
 import ./season { Move }
+import ./week { Day }
 
 live book = storage.slot<Logbook?>("season", none)
 
 // These are kept apart, so that they outlast a season that's damaged.
+live saved_progress = storage.slot("progress", Progress {})
 live saved_bests = storage.slot("bests", Bests {})
 
 // A reload goes back to what its own tab was playing, and a new tab to what was chosen last.
@@ -20,6 +23,7 @@ live is_in_season_lately = storage.slot("in-season", false)
 // The slot holds on to its last value if that's damaged while the page is open.
 live legible = if @book.is_unreadable { none } else { @book.value }
 
+pub live progress = @saved_progress.value
 pub live season = @legible?.season()
 pub live bookmark = @legible?.bookmark()
 pub live is_damaged = @book.is_unreadable or (@legible is not none and @season is none)
@@ -38,6 +42,10 @@ task remember_mode {
 
   // An address with a bad number changes nothing that's saved, even what a new tab opens on.
   if not address.is_refused { @is_in_season_lately.set(game.bookmark is not none) }
+}
+
+pub fn record_supper(day: Day, throws: Throws) {
+  @saved_progress.change(it => it.record(day, throws))
 }
 
 fn save_best() {

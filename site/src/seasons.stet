@@ -1,6 +1,7 @@
 // The part of the page where a season is chosen, or taken up again.
 import ./address
 import ./almanac { read_season_number }
+import ./focus
 import ./game
 import ./request
 import ./saves
@@ -27,7 +28,7 @@ pub view Seasons() {
         on.click={
           address.forget_refusal()
           game.resume_season()
-          Window.focus("next-move")
+          focus.go_to_next_move()
         }
       >
         "Back to season {season.number}, evening {season.evening()}"

@@ -9,23 +9,29 @@ import ./picture/camera
 import ./picture/cutaway
 import ./picture/scene
 import ./saves
-import ./space { Point }
+import ./space { Point, mix }
 
 // A hidden tab gets no frames, so a longer gap counts as this one.
 const longest_frame_ms = 250.0
 
+// The sun sinks a little with each throw. The dusk follows it smoothly, from 0 to 1.
+fn dusk_after(dusk: F64, seconds: F64) -> F64 {
+  mix(dusk, F64(game.throws) / F64(throws_allowed), min(1.0, seconds * 0.7))
+}
+
 fn animate(canvas: HTMLCanvasElement) {
   pen = canvas.get_context("2d") else return
-  var last_frame = await Window.next_frame()
+  var last_frame = await Window.next_frame(), dusk = 0.0
   loop {
     now = await Window.next_frame()
     seconds = min(now - last_frame, longest_frame_ms) / 1000.0
     last_frame = now
     game.advance(seconds)
     aiming.wind_up(seconds)
+    dusk = dusk_after(dusk, seconds)
     scale = F64(canvas.width) / camera.width
     pen.set_transform(scale, 0, 0, scale, 0, 0)
-    scene.draw(pen, game.evening, aiming.aim, aiming.is_winding, game.dusk)
+    scene.draw(pen, game.evening, aiming.aim, aiming.is_winding, dusk)
   }
 }
 
