@@ -7,10 +7,10 @@ import ./link { address_of }
 // The season that the page was opened for.
 pub var named: SeasonNumber? = read_season_number(router.query("season") else "")
 
-// Whether the page was opened with a bad number, and the player has yet to throw or choose.
-pub var is_refused = router.query("season") is not none and @named is none
+var has_bad_number = router.query("season") is not none and @named is none
 
-pub fn forget_refusal() { @is_refused = false }
+// A bad number is refused on the screen until the player gets on with the game.
+pub live is_refused = @has_bad_number and not game.has_thrown_or_chosen
 
 task follow_screen {
   restart on game.season?.number, router.url

@@ -1,6 +1,5 @@
 // One Throw of the Net: cast a weighted net from a pier, and catch the evening's supper.
 import widgets/dialog
-import ./address
 import ./board { Board }
 import ./calendar { Calendar }
 import ./census { Census }
@@ -10,6 +9,7 @@ import ./help { Help }
 import ./keys
 import ./request
 import ./results { Results }
+import ./revisit
 import ./saves
 import ./seasons { Seasons }
 import ./sound { MuteButton }

@@ -27,7 +27,7 @@ fn headline() -> Text {
 pub view Board(haul: Haul) {
   <dialog.AlertDialog class="haul" aria-label="The haul" on.close={game.gather_net()}>
     <div>
-      if game.season is none and game.ledger.is_order_filled() {
+      if not game.is_in_season and game.ledger.is_order_filled() {
         <p class="award">{stars_for(game.throws)}</p>
       }
       <h2>{headline()}</h2>
@@ -35,7 +35,7 @@ pub view Board(haul: Haul) {
       if game.season is some(season) { <Points score={season.tonight()}/> }
     </div>
     <Ranks haul={haul}/>
-    if game.season is none { <NextSteps/> } else { <NextInSeason/> }
+    if game.is_in_season { <NextInSeason/> } else { <NextSteps/> }
   </dialog.AlertDialog>
 }
 
@@ -88,7 +88,7 @@ view NextSteps() {
 
   <footer>
     if game.is_over {
-      <button on.click={game.start(game.day)}>"Replay {game.day.label}"</button>
+      <button on.click={game.start_day()}>"Replay {game.day.label}"</button>
     }
     <button
       class.primary={tomorrow is none}
@@ -98,7 +98,7 @@ view NextSteps() {
       "Back to the pier"
     </button>
     if tomorrow is some(day) {
-      <button class="primary" autofocus on.click={game.start(day)}>"On to {day.label}"</button>
+      <button class="primary" autofocus on.click={game.choose_day(day)}>"On to {day.label}"</button>
     }
   </footer>
 }

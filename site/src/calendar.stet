@@ -1,5 +1,4 @@
 // The days of the week, each with the stars that its supper has earned.
-import ./address
 import ./game
 import ./progress { Throws, stars_for }
 import ./saves
@@ -21,16 +20,12 @@ pub view Calendar() {
 
 view DayButton(day: Day, best: Throws?) {
   outcome = best.map(throws => ", caught in {throws.with_noun("throw", "throws")}") else ""
-  is_open = game.season is none and day == game.day
 
   <button
     class="plain"
     aria-label="{day.label}{outcome}"
-    aria-pressed={is_open}
-    on.click={
-      address.forget_refusal()
-      if not is_open { game.start(day) }
-    }
+    aria-pressed={not game.is_in_season and day == game.day}
+    on.click={game.choose_day(day)}
   >
     {day.label.first_bytes(3)}
     <span class="stars" class.earned={best is not none}>

@@ -32,7 +32,7 @@ fn throw_from_button() {
 }
 
 fn start_again() {
-  game.start(game.day)
+  game.start_day()
   focus.go_to_next_move()
 }
 
@@ -66,7 +66,7 @@ pub view Controls() {
       on.nudge={aiming.nudge(spin: value)}
     />
     <MeshChoice/>
-    if game.is_over and game.season is not none {
+    if game.is_over and game.is_in_season {
       <button id={focus.next_move} class="primary onward" on.click={move_on()}>
         {game.onward}
       </button>

@@ -35,10 +35,11 @@ task grant_request {
   request = @waiting else return
   (saved, was_damaged) = (saves.bookmark, saves.is_damaged)
   if request.is_by_address and leads_back(request.number, saved) {
-    game.resume_season()
+    game.choose_season()
   } else if await may_replace(saved, request) {
     // If that's no longer the saved season, this tab has just found out, and this task restarts.
-    if not game.start_season(request.number, saved) { return }
+    if not saves.begin(request.number, saved) { return }
+    game.choose_season()
     if not request.is_by_address {
       @typed_starts += 1
       focus.go_to_next_move()

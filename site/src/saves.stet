@@ -1,10 +1,8 @@
 // What the browser keeps of the week and of seasons. Every tab reads and writes the same logbook.
 import page
 import storage
-import ./address
 import ./almanac { SeasonNumber }
 import ./bests { Bests }
-import ./game
 import ./logbook { Bookmark, Logbook }
 import ./progress { Progress, Throws }
 import ./season { Move }
@@ -16,9 +14,9 @@ live book = storage.slot<Logbook?>("season", none)
 live saved_progress = storage.slot("progress", Progress {})
 live saved_bests = storage.slot("bests", Bests {})
 
-// A reload goes back to what its own tab was playing, and a new tab to what was chosen last.
-live is_in_season_here = storage.slot("in-season", false, area: :session)
-live is_in_season_lately = storage.slot("in-season", false)
+// Each tab has its own value of the first, and they all share the second. revisit.stet sets them.
+live reload_opens_season = storage.slot("in-season", false, area: :session)
+live new_tab_opens_season = storage.slot("in-season", false)
 
 // The slot holds on to its last value if that's damaged while the page is open.
 live legible = if @book.is_unreadable { none } else { @book.value }
@@ -27,7 +25,7 @@ pub live progress = @saved_progress.value
 pub live season = @legible?.season()
 pub live bookmark = @legible?.bookmark()
 pub live is_damaged = @book.is_unreadable or (@legible is not none and @season is none)
-pub live was_in_season = @is_in_season_here.found else @is_in_season_lately.value
+pub live opens_on_season = @reload_opens_season.found else @new_tab_opens_season.value
 
 // A finished season counts at once, but isn't saved as a best while a net could still lower it.
 pub live bests = @saved_bests.value.counting(@season)
@@ -35,14 +33,8 @@ pub live bests = @saved_bests.value.counting(@season)
 // Whether the browser refused to save the latest move.
 pub var is_stuck = false
 
-task remember_mode {
-  restart on game.bookmark, address.is_refused
-
-  @is_in_season_here.set(game.bookmark is not none)
-
-  // An address with a bad number changes nothing that's saved, even what a new tab opens on.
-  if not address.is_refused { @is_in_season_lately.set(game.bookmark is not none) }
-}
+pub fn set_reload_opens_season(is_season: Bool) { @reload_opens_season.set(is_season) }
+pub fn set_new_tab_opens_season(is_season: Bool) { @new_tab_opens_season.set(is_season) }
 
 pub fn record_supper(day: Day, throws: Throws) {
   @saved_progress.change(it => it.record(day, throws))

@@ -1,5 +1,4 @@
 // The part of the page where a season is chosen, or taken up again.
-import ./address
 import ./almanac { read_season_number }
 import ./focus
 import ./game
@@ -22,12 +21,11 @@ pub view Seasons() {
     if saves.is_damaged or request.has_dropped_damage {
       <p>"The saved season was damaged, so it has been dropped."</p>
     }
-    if game.season is none and saves.season is some(season) {
+    if not game.is_in_season and saves.season is some(season) {
       <button
         class="resume"
         on.click={
-          address.forget_refusal()
-          game.resume_season()
+          game.choose_season()
           focus.go_to_next_move()
         }
       >

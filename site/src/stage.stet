@@ -100,10 +100,9 @@ live prompt: Text = match game.evening.phase {
   :casting(cast) if cast.net.stage == :flying => "The net opens…"
   :casting(_) => "The weights are sinking…"
   :hauling(cast, _) => "On the bottom, with {cast.caught.size} fish in the net"
-  _ if game.season is not none and saves.is_stuck =>
-    "This browser won't save, so the season can't go on."
+  _ if game.is_in_season and saves.is_stuck => "This browser won't save, so the season can't go on."
   _ if game.is_over and game.ledger.is_order_filled() => "Supper is in the basket."
-  _ if game.is_over and game.season is not none => "The light has gone, and supper is short."
+  _ if game.is_over and game.is_in_season => "The light has gone, and supper is short."
   _ if game.is_over => "It's too dark to throw again."
   _ if aiming.is_winding => "Let go when the ring turns gold."
   else => "Press and hold on the water, just ahead of the fish."
