@@ -4,9 +4,9 @@ import ./aiming
 import ./game
 import ./net { Mesh }
 
-pub type Move = turn(Int) | reach(Int) | spin(Int) | choose(Mesh) | throw | hold_back
+pub type Shortcut = turn(Int) | reach(Int) | spin(Int) | choose(Mesh) | throw | hold_back
 
-pub const commands: List<Command<Move>> = [
+pub const commands: List<Command<Shortcut>> = [
   Command { id: :turn(-2), label: "Aim left", keys: "left" },
   Command { id: :turn(2), label: "Aim right", keys: "right" },
   Command { id: :reach(3), label: "More strength", keys: "up" },
@@ -23,8 +23,8 @@ pub const commands: List<Command<Move>> = [
 var listener = shortcuts.Listener()
 
 pub fn press(event: KeyEvent) {
-  move = @listener.press(event, commands) else return
-  match move {
+  shortcut = @listener.press(event, commands) else return
+  match shortcut {
     :turn(degrees) => aiming.nudge(direction: degrees)
     :reach(percent) => aiming.nudge(strength: percent)
     :spin(percent) => aiming.nudge(spin: percent)

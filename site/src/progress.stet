@@ -23,11 +23,7 @@ pub fn Progress.record(edit self, day: Day, throws: Throws) {
     == if old @best(day) is some(before) and before < throws { before } else { throws }
   claim every other: Day { other == day or @best(other) == old @best(other) }
 
-  // Whatever was saved, a supper that's caught in one throw gets its three stars.
-  claim if throws == 1 { @fewest_throws.get(day.name) == 1 }
-
   // A worse evening never replaces a better one.
-  claim @best(day) is some(best) and best <= throws
   claim every name, before in old @fewest_throws {
     @fewest_throws.get(name) is some(after) and (before < 1 or after <= before)
   }

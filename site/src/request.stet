@@ -4,7 +4,6 @@ import ./address
 import ./almanac { SeasonNumber }
 import ./chooser
 import ./game
-import ./link { leads_back }
 import ./logbook { Bookmark }
 import ./saves
 
@@ -25,17 +24,34 @@ task grant_request {
   restart on @waiting?.number, saves.bookmark
 
   request = @waiting else return
-  saved = saves.bookmark
-  if request.is_by_address and leads_back(request.number, saved) {
-    game.choose_season()
-  } else if await may_replace(saved, request) {
-    // If that's no longer the saved season, this tab has just found out, and this task restarts.
-    if not saves.begin(request.number, saved, request.is_by_address) { return }
-    game.choose_season()
-    if not request.is_by_address { chooser.finish() }
+  match await decide(request, saves.bookmark) {
+    :granted => {
+      game.choose_season()
+      if not request.is_by_address { chooser.finish() }
+    }
+    :declined => {}
+    // This tab has only just found that another season is saved, so this task restarts.
+    :out_of_date => return
   }
 
   @waiting = none
+}
+
+type Outcome = granted | declined | out_of_date
+
+// Once a request is granted, the season that it names is the saved one.
+fn decide(request: Request, saved: Bookmark?) -> Outcome {
+  // A request never leads to another season than the one that it names.
+  claim if result == :granted {
+    saved?.number == request.number or saves.begin(request.number) returned true
+  }
+
+  // The saved season's own address always leads back to it, however far it has got.
+  claim if request.is_by_address and saved?.number == request.number { result == :granted }
+
+  if request.is_by_address and request.number == saved?.number { return :granted }
+  if not await may_replace(saved, request) { return :declined }
+  if saves.begin(request.number, saved, request.is_by_address) { :granted } else { :out_of_date }
 }
 
 // Returns true if there's nothing to lose, or the player is willing to lose it. Once they've been

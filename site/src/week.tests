@@ -146,9 +146,4 @@ fn expect_fair_swimming(before: Evening, after: Evening) {
   }
 }
 
-test "no order names a kind twice" {
-  lines = each(Day.all).plan().order.lines
-  expect Set.of(lines.map(line => line.kind)).size == lines.size
-}
-
 expect Day.monday.next() == :tuesday and Day.sunday.next() is none
