@@ -1,8 +1,9 @@
 import test_tabs { BrowserTab, css, wait }
-import ./playing {
-  is_within, screen_of, load_season, lost_evenings, open_game, standing, start_season, start_throw,
-  throw_at_season_tens_mullet, opening_ids,
+import ./page_helpers {
+  is_within, load_season, lost_evenings, open_game, screen_of, standing, start_season, start_throw,
+  throw_at_season_tens_mullet,
 }
+import ./rule_helpers { ids_of }
 import ./season { Move }
 
 with test_tabs
@@ -157,7 +158,7 @@ test "a finished season outlasts a reload, and then another's address replaces i
 
 // Season 10's first supper earns 220, and the other six are lost.
 fn finish_season_ten(tab: BrowserTab) {
-  supper: List<Move> = [:throw, :land(opening_ids(:mullet, [42, 40, 38, 36, 34, 32])), :move_on]
+  supper: List<Move> = [:throw, :land(ids_of(:mullet, [42, 40, 38, 36, 34, 32])), :move_on]
   load_season(tab, 10, supper + lost_evenings(6)[..35])
   tab.click("See results")
 }

@@ -2,7 +2,7 @@
 import ./aim { Aim }
 import ./almanac { SeasonNumber }
 import ./evening { Evening }
-import ./helpers { play }
+import ./rule_helpers { play }
 import ./net { Mesh }
 import ./season { Season }
 import ./space { Point }

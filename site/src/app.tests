@@ -1,5 +1,7 @@
 import test_tabs { BrowserTab, css, wait }
-import ./playing { color_of, is_within, load_season, lost_evenings, open_game, screen_of, throw }
+import ./page_helpers {
+  color_of, is_within, load_season, lost_evenings, open_game, screen_of, throw,
+}
 import ./season { Move }
 import ./week { Day }
 

@@ -1,11 +1,12 @@
 import test_tabs { BrowserTab, css, role, wait }
 import ./net { Mesh }
+import ./page_helpers {
+  catch_wednesday_bream, catch_wednesday_flounder, is_within, load_season, lost_evenings, open_game,
+  screen_of, start_throw, throw, throw_at_season_tens_mullet,
+}
+import ./rule_helpers { ids_of }
 import ./season { Move }
 import ./week { Day }
-import ./playing {
-  catch_wednesday_bream, catch_wednesday_flounder, is_within, open_game, screen_of, start_throw,
-  throw, lost_evenings, load_season, opening_ids, throw_at_season_tens_mullet,
-}
 
 with test_tabs
 
@@ -248,7 +249,7 @@ test "after any throw, on any screen, the word Points is in sight by the figures
 test "the points are for the whole evening so far, and a short supper can earn less than nothing" {
   set_time_limit(120s)
   tab = open_game()
-  haul = opening_ids(:bass, [50, 42]) + opening_ids(:sardine, [19, 18, 17, 16, 15, 14, 13])
+  haul = ids_of(:bass, [50, 42]) + ids_of(:sardine, [19, 18, 17, 16, 15, 14, 13])
   load_season(tab, 1, [:throw, :land(haul), :throw, :throw])
   for headline in ["The haul from throw 4", "The light has gone, and supper is short"] {
     if tab.count(css("dialog")) > 0 { tab.click("Back to the pier") }

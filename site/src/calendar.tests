@@ -1,5 +1,5 @@
 import test_tabs { css, wait }
-import ./playing {
+import ./page_helpers {
   catch_wednesday_bream, catch_wednesday_flounder, open_game, start_throw, throw, waste_throw,
 }
 

@@ -1,5 +1,5 @@
 import test_tabs { BrowserTab, css }
-import ./playing { open_game, throw }
+import ./page_helpers { open_game, throw }
 
 with test_tabs
 

@@ -1,5 +1,5 @@
 import test_tabs { BrowserTab, css, wait }
-import ./playing { color_of, open_game, readings, throw, throw_at_season_tens_mullet }
+import ./page_helpers { color_of, open_game, readings, throw, throw_at_season_tens_mullet }
 
 with test_tabs
 

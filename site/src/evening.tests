@@ -1,4 +1,4 @@
-import ./helpers { cove, good_throw, play, resting, tick, wild_throw }
+import ./rule_helpers { cove, good_throw, play, resting, tick, wild_throw }
 import ./ledger { Status }
 import ./order { Line }
 

@@ -1,6 +1,6 @@
 import ./aim { Aim, Percent }
 import ./evening { Evening }
-import ./helpers { cove, evening_after, good_throw, play, resting }
+import ./rule_helpers { cove, evening_after, good_throw, play, resting }
 import ./net { Mesh, Net }
 import ./order { Line }
 import ./week { Day }

@@ -1,5 +1,5 @@
 import test_tabs { BrowserTab, css, wait }
-import ./playing { open_game, readings }
+import ./page_helpers { open_game, readings }
 
 with test_tabs
 

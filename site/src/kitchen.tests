@@ -1,4 +1,5 @@
 import ./ledger { Ledger }
+import ./rule_helpers { ids_of }
 
 fn line(count: Size, kind: Kind, min_length: Int) -> Line { Line { kind, count, min_length } }
 
@@ -6,11 +7,7 @@ fn line(count: Size, kind: Kind, min_length: Int) -> Line { Line { kind, count, 
 fn after_landing(stock: Stock, kind: Kind, lengths: [Int]) -> Stock {
   order = Order([line_for(stock, kind) else panic("it can be ordered")])
   var ledger = Ledger(order, stock.fish.map(one => (one.kind, one.length)))
-  ledger.land(
-    lengths.filter_map(
-      length => stock.fish.find_where(one => one.kind == kind and one.length == length)
-    )
-  )
+  ledger.land(ids_of(kind, lengths, stock: stock))
   stock.overnight(ledger)
 }
 

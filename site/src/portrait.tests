@@ -1,5 +1,5 @@
 import test_tabs { BrowserTab, css }
-import ./playing { catch_wednesday_bream, catch_wednesday_flounder, open_game }
+import ./page_helpers { catch_wednesday_bream, catch_wednesday_flounder, open_game }
 
 with test_tabs
 

@@ -1,10 +1,10 @@
 import random
 import test_tabs { BrowserTab, css, wait }
-import ./season { Move }
-import ./playing {
-  is_within, screen_of, load_season, lost_evenings, open_game, opening_ids, start_season,
-  start_throw,
+import ./page_helpers {
+  is_within, load_season, lost_evenings, open_game, screen_of, start_season, start_throw,
 }
+import ./rule_helpers { ids_of }
+import ./season { Move }
 
 with test_tabs
 
@@ -36,7 +36,7 @@ fn moves_that_earn(total: Int) -> List<Move> {
 test "after the seventh evening, the results have each evening's fish and points" {
   set_time_limit(120s)
   tab = open_game()
-  bass = opening_ids(:bass, [58, 54, 38])
+  bass = ids_of(:bass, [58, 54, 38])
   first_two: List<Move> = [:throw, :land(bass), :move_on, :throw, :land(bass)]
   load_season(tab, 1, first_two + lost_evenings(5)[1..] + [:throw, :throw, :throw, :throw])
   expect tab.value("Season number") == "1"

@@ -1,8 +1,8 @@
 import test_tabs { BrowserTab, css, wait }
-import ./playing {
-  load_season, open_game, opening_ids, standing, start_season, start_throw, throw,
-  throw_at_season_tens_mullet,
+import ./page_helpers {
+  load_season, open_game, standing, start_season, start_throw, throw, throw_at_season_tens_mullet,
 }
+import ./rule_helpers { ids_of }
 
 with test_tabs
 
@@ -47,7 +47,7 @@ test "a haul is saved as the weights meet the bottom" {
 test "a visit to the week costs only the net that was out, and a reload stays where it was" {
   set_time_limit(120s)
   tab = open_game()
-  load_season(tab, 10, [:throw, :land(opening_ids(:mullet, [42, 22]))])
+  load_season(tab, 10, [:throw, :land(ids_of(:mullet, [42, 22]))])
   throw_at_season_tens_mullet(tab)
   tab.click("Monday")
   tab.click("Medium")

@@ -1,6 +1,7 @@
 import random
 import ./fish { Kind }
 import ./order { Line }
+import ./rule_helpers { ids_of }
 
 fn first_season_ordering(kinds: [Kind]) -> Season {
   for number in 1..=9999 {
@@ -9,13 +10,6 @@ fn first_season_ordering(kinds: [Kind]) -> Season {
   }
 
   panic("some season opens with those orders")
-}
-
-fn ids_of(season: Season, kind: Kind, lengths: [Int]) -> List<Int> {
-  lengths.map(length => {
-    season.stock.fish.find_where(one => one.kind == kind and one.length == length)
-      else panic("it's in the cove")
-  })
 }
 
 fn catch_in_one(edit season: Season, ids: List<Int>) {
@@ -37,7 +31,8 @@ test "any season opens with 43 fish swimming, no points, and one of five orders"
 
 test "three mullet kept and three fish released on the first throw earn 214" {
   var season = first_season_ordering([:mullet, :mullet])
-  haul = ids_of(season, :mullet, [42, 38, 34, 32, 26]) + ids_of(season, :sardine, [15])
+  haul = ids_of(:mullet, [42, 38, 34, 32, 26], stock: season.stock)
+    + ids_of(:sardine, [15], stock: season.stock)
   catch_in_one(edit season, haul)
   expect season.tonight() == Score {
     kept: 3,
@@ -57,8 +52,8 @@ test "three mullet kept and three fish released on the first throw earn 214" {
 
 test "a short supper can earn less than nothing, and still leads to the next evening" {
   var season = first_season_ordering([:bass])
-  catch_in_one(edit season, ids_of(season, :bass, [50, 42]))
-  catch_in_one(edit season, ids_of(season, :sardine, [19, 18, 17, 16, 15, 14, 13]))
+  catch_in_one(edit season, ids_of(:bass, [50, 42], stock: season.stock))
+  catch_in_one(edit season, ids_of(:sardine, [19, 18, 17, 16, 15, 14, 13], stock: season.stock))
   for _ in 0..3 {
     expect not season.play(:move_on)
     catch_in_one(edit season, [])
@@ -70,11 +65,11 @@ test "a short supper can earn less than nothing, and still leads to the next eve
 
 test "two suppers of the longest sardines leave too few for a third" {
   var season = first_season_ordering([:sardine, :sardine, :sardine])
-  catch_in_one(edit season, ids_of(season, :sardine, [19, 18, 17, 16]))
+  catch_in_one(edit season, ids_of(:sardine, [19, 18, 17, 16], stock: season.stock))
   expect season.play(:move_on)
   expect season.ledger.order.lines == [Line { kind: :sardine, count: 4, min_length: 12 }]
   for _ in 0..4 { catch_in_one(edit season, []) }
-  catch_in_one(edit season, ids_of(season, :sardine, [17, 16, 15, 14]))
+  catch_in_one(edit season, ids_of(:sardine, [17, 16, 15, 14], stock: season.stock))
   expect season.tonight().points() == 112
 
   expect season.play(:move_on)
@@ -83,7 +78,7 @@ test "two suppers of the longest sardines leave too few for a third" {
 
 test "a haul needs a net that's out, and a fish that two nets land is scored once" {
   var season = first_season_ordering([:bass])
-  bass = ids_of(season, :bass, [58, 38])
+  bass = ids_of(:bass, [58, 38], stock: season.stock)
   expect not season.play(:land(bass))
   expect season.play(:throw) and season.play(:throw)
   expect not season.play(:land([43])) and not season.play(:land([-1]))
@@ -91,7 +86,7 @@ test "a haul needs a net that's out, and a fish that two nets land is scored onc
   expect season.total() == 48
 }
 
-// The ticket's words, with a list that fish leave and join, and a running total.
+// README.md's rules for a season, with a list that fish leave and join, and a running total.
 type Model { cove: List<(Int, Kind, Int)>, unused: Int = 44, total: Int = 0 }
 
 fn Model.line(self, kind: Kind) -> Line? {
@@ -125,7 +120,10 @@ fn numbers(season: Season, is_kept: Bool) -> List<Int> {
   listed.map(fish => season.stock.fish[fish.id].number)
 }
 
-test "a whole season of random hauls goes as the ticket says" (number: SeasonNumber, greed: u8) {
+test "a whole season of random hauls goes as a plain model of the rules says" (
+  number: SeasonNumber,
+  greed: u8,
+) {
   var season = Season(number), rng = random.new(greed)
   var model = Model { cove: season.stock.fish.map(one => (one.number, one.kind, one.length)) }
   for evening in 1..=7 {

@@ -3,11 +3,11 @@ import random
 import test_tabs { BrowserTab, css, role, wait }
 import ./almanac { SeasonNumber }
 import ./logbook { Logbook }
-import ./season { Move }
-import ./playing {
-  load_season, lost_evenings, open_game, opening_ids, standing, start_season,
-  throw_at_season_tens_mullet,
+import ./page_helpers {
+  load_season, lost_evenings, open_game, standing, start_season, throw_at_season_tens_mullet,
 }
+import ./rule_helpers { ids_of }
+import ./season { Move }
 
 with test_tabs
 
@@ -34,7 +34,7 @@ test "a season's supper earns points and no stars, and leads to an evening that 
 
 test "the list keeps each fish's number, and has the young ones last" {
   tab = open_game()
-  haul = opening_ids(:mullet, [42, 38, 34, 32, 26]) + opening_ids(:sardine, [15])
+  haul = ids_of(:mullet, [42, 38, 34, 32, 26]) + ids_of(:sardine, [15])
   load_season(tab, 30, [:throw, :land(haul), :move_on])
   expect tab.texts(css(".supper :is(b, small)")) == ["3 mullet", "26 cm or longer"]
   tab.click("See the list")
@@ -42,8 +42,8 @@ test "the list keeps each fish's number, and has the young ones last" {
   wait(500ms)
   rows = tab.texts(css("tbody tr")).filter(row => row.ends_with("Swimming"))
   expect rows[rows.size - 3..] == [44, 45, 46].map(number => "{number} Mullet 22 Swimming")
-  expect rows.has("{opening_ids(:bass, [58])[0] + 1} Bass 58 Swimming")
-  expect rows.has("{opening_ids(:bass, [38])[0] + 1} Bass 40 Swimming")
+  expect rows.has("{ids_of(:bass, [58])[0] + 1} Bass 58 Swimming")
+  expect rows.has("{ids_of(:bass, [38])[0] + 1} Bass 40 Swimming")
 }
 
 test "anything but a whole number from 1 to 9999 is refused, and leaves the season as it was" {

@@ -1,5 +1,5 @@
 import test_tabs { wait }
-import ./playing { open_game, start_throw, throw, waste_throw }
+import ./page_helpers { open_game, start_throw, throw, waste_throw }
 
 type FakeSpeaker {}
 

@@ -1,6 +1,6 @@
 import random
 import test_tabs { BrowserTab, css, wait }
-import ./playing { load_season, on_cove, open_game, readings, start_throw }
+import ./page_helpers { load_season, on_cove, open_game, readings, start_throw }
 
 with test_tabs
 

@@ -1,4 +1,5 @@
 import ./order { Line, Order }
+import ./rule_helpers { ids_of }
 
 test "the cove opens with 43 fish, numbered from 1 and evenly spaced in length" {
   stock = Stock()
@@ -10,16 +11,12 @@ test "the cove opens with 43 fish, numbered from 1 and evenly spaced in length" 
   expect stock.longest_first(:bass) == [58, 54, 50, 46, 42, 38]
 }
 
-fn id_of(stock: Stock, kind: Kind, length: Int) -> Int {
-  stock.fish.find_where(one => one.kind == kind and one.length == length) else panic("it's there")
-}
-
 test "overnight the kept give way to young ones, and only those that weren't landed grow" {
   stock = Stock()
   order = Order([Line { kind: :mullet, count: 3, min_length: 32 }])
   var ledger = Ledger(order, stock.fish.map(one => (one.kind, one.length)))
-  sardine = id_of(stock, :sardine, 15)
-  ledger.land([42, 38, 34, 32, 26].map(length => id_of(stock, :mullet, length)) + [sardine])
+  sardine = ids_of(:sardine, [15])[0]
+  ledger.land(ids_of(:mullet, [42, 38, 34, 32, 26]) + [sardine])
 
   next = stock.overnight(ledger)
   expect next.longest_first(:mullet) == [42, 38, 32, 32, 30, 26, 26, 24, 22, 22, 22]

@@ -1,6 +1,6 @@
 import ./aim { Aim, Percent }
 import ./evening { Evening }
-import ./helpers { evening_after, play, tick }
+import ./rule_helpers { evening_after, play, tick }
 import ./net { Mesh, Net }
 import ./picture/camera
 import ./space { far_shallows }

@@ -1,5 +1,5 @@
 import test_tabs { BrowserTab, wait }
-import ../playing { color_of, open_game }
+import ../page_helpers { color_of, open_game }
 import ../space { Point }
 
 with test_tabs

@@ -1,4 +1,4 @@
-import ../helpers { cove, good_throw, resting, tick }
+import ../rule_helpers { cove, good_throw, resting, tick }
 import ../order { Line }
 
 test "the basket gets the kept fish and no others, once the net is ashore" {

@@ -1,3 +1,4 @@
+// Helpers for the tests of the rules, which open no page.
 import ./aim { Aim }
 import ./evening { Cast, Evening }
 import ./fish { Kind }
@@ -5,6 +6,7 @@ import ./net { Mesh }
 import ./order { Line, Order }
 import ./plan { Plan, School }
 import ./space { Point }
+import ./stock { Stock }
 import ./swimming { Route }
 import ./week { Day }
 
@@ -39,4 +41,12 @@ pub fn play(edit evening: Evening, aim: Aim, mesh: Mesh, step: F64 = tick) -> Ca
     evening.step(step)
     if evening.phase is :laid_out(cast) { return cast }
   }
+}
+
+// The ids of the fish that have these lengths. The stock is a season's first unless one is given.
+pub fn ids_of(kind: Kind, lengths: [Int], stock: Stock = Stock()) -> List<Int> {
+  lengths.map(length => {
+    stock.fish.find_where(one => one.kind == kind and one.length == length)
+      else panic("it's in the cove")
+  })
 }

@@ -1,11 +1,9 @@
-// Helpers for the page's tests.
+// Helpers for the tests that open the page in a tab.
 import json
 import test_tabs { BoundingBox, BrowserTab, TestColor, css, open_blank_tab, wait }
 import ./almanac { SeasonNumber }
-import ./fish { Kind }
 import ./logbook { Logbook }
 import ./season { Move }
-import ./stock { Stock }
 
 pub fn open_game(
   width: Int = 1280,
@@ -93,14 +91,6 @@ pub fn load_season(tab: BrowserTab, number: SeasonNumber, moves: List<Move>) {
 
 pub fn lost_evenings(count: Size) -> List<Move> {
   List.filled(count, 0).flat_map(_ => List.filled(5, Move.throw) + [Move.move_on])
-}
-
-// The ids of the fish that have these lengths on a season's first evening.
-pub fn opening_ids(kind: Kind, lengths: [Int]) -> List<Int> {
-  lengths.map(length => {
-    Stock().fish.find_where(one => one.kind == kind and one.length == length)
-      else panic("it's in the cove")
-  })
 }
 
 // The evening's number, the total, the throws left and the three lists.
