@@ -1,7 +1,8 @@
 import test_tabs { BrowserTab, css, wait }
+import ./aim { Aim }
 import ./page_helpers {
-  is_within, load_season, lost_evenings, open_game, screen_of, standing, start_season, start_throw,
-  throw_at_season_tens_mullet,
+  damage_notice, is_within, load_season, lost_evenings, lost_throws, open_game, screen_of, standing,
+  start_season, start_throw, throw_at_season_tens_mullet,
 }
 import ./rule_helpers { ids_of }
 import ./season { Move }
@@ -78,7 +79,7 @@ test "a season has the same order, depth and catch by its address as when its nu
   screens = [true, false].map(is_typed => {
     tab = open_game(at: if is_typed { "/" } else { "/?season={number}" }, browser: "{is_typed}")
     if is_typed { start_season(tab, "{number}") }
-    start_throw(tab, -10, 50, 58)
+    start_throw(tab, Aim { direction: -10, strength: 50, spin: 58 })
     wait(6s)
     expect tab.count(css(".rank li")) > 0
     screen = tab.screen()
@@ -159,7 +160,7 @@ test "a finished season outlasts a reload, and then another's address replaces i
 // Season 10's first supper earns 220, and the other six are lost.
 fn finish_season_ten(tab: BrowserTab) {
   supper: List<Move> = [:throw, :land(ids_of(:mullet, [42, 40, 38, 36, 34, 32])), :move_on]
-  load_season(tab, 10, supper + lost_evenings(6)[..35])
+  load_season(tab, 10, supper + lost_evenings(5) + lost_throws(5))
   tab.click("See results")
 }
 
@@ -199,8 +200,8 @@ test "a finished season outlasts the Back button and a reload, until another's a
 test "the saved season's address changes nothing of it, at any stage and from any tab" {
   set_time_limit(120s)
   tab = open_game()
-  for made in [0, 1, 5, 6, 40, 41, 42] {
-    load_season(tab, 10, lost_evenings(7)[..made])
+  for (evenings, throws) in [(0, 0), (0, 1), (0, 5), (1, 0), (6, 4), (6, 5), (7, 0)] {
+    load_season(tab, 10, lost_evenings(evenings) + lost_throws(throws))
     (before, shown) = (tab.stored(:local, "season"), standing(tab))
     tab.click("Monday")
     second = open_game(at: "/?season=10")
@@ -214,7 +215,7 @@ test "the saved season's address changes nothing of it, at any stage and from an
 
 test "a second tab doesn't start a season again while its last net is out" {
   first = open_game()
-  load_season(first, 1, lost_evenings(6) + [:throw, :throw, :throw, :throw])
+  load_season(first, 1, lost_evenings(6) + lost_throws(4))
   first.click("Throw")
   expect open_game(at: "/?season=1").is_visible("Season 1, evening 7 of 7")
 }
@@ -224,10 +225,10 @@ test "an address that takes the place of a damaged season says that it was dropp
   tab.store(:local, "season", "damaged")
   tab.visit("/?season=10")
   expect standing(tab) == opening(10)
-  expect tab.is_visible("The saved season was damaged, so it has been dropped.")
+  expect tab.is_visible(damage_notice)
   start_season(tab, "2")
   tab.click("Give it up")
-  expect not tab.is_visible("The saved season was damaged, so it has been dropped.")
+  expect not tab.is_visible(damage_notice)
 }
 
 test "a season that's damaged while an address asks about it is dropped, and that's told until a reload" {
@@ -236,11 +237,11 @@ test "a season that's damaged while an address asks about it is dropped, and tha
   expect tab.is_visible("Give up season 3?")
   tab.store(:local, "season", "damaged")
   expect standing(tab) == opening(5) and tab.count(css("dialog")) == 0
-  expect tab.is_visible("The saved season was damaged, so it has been dropped.")
+  expect tab.is_visible(damage_notice)
   tab.click("Throw")
-  expect tab.is_visible("The saved season was damaged, so it has been dropped.")
+  expect tab.is_visible(damage_notice)
   tab.reload()
-  expect not tab.is_visible("The saved season was damaged, so it has been dropped.")
+  expect not tab.is_visible(damage_notice)
 }
 
 test "a season that's opened by its address still needs a browser that saves" {

@@ -1,6 +1,7 @@
 import test_tabs { BrowserTab, css, wait }
 import ./page_helpers {
-  color_of, is_within, load_season, lost_evenings, open_game, screen_of, throw,
+  at_mondays_mullet, color_of, is_within, load_season, lost_evenings, lost_throws, open_game,
+  phones, screen_of, throw,
 }
 import ./season { Move }
 import ./week { Day }
@@ -36,7 +37,7 @@ test "a phone shows the cove and Saturday's order together, whichever way it's h
 // The days are below the first screen, so choosing one scrolls away from it.
 test "on every day, a phone shows all that a throw needs at once, with nothing on top of it" {
   set_time_limit(120s)
-  (width, height) = each((844, 390), (667, 375), (390, 800), (360, 640))
+  (width, height) = each(phones)
   tab = open_game(width: width, height: height)
   for day in Day.all.reversed() {
     tab.click(day.label)
@@ -60,7 +61,7 @@ test "on every day, a phone shows all that a throw needs at once, with nothing o
 // Season 9999 has the longest name, and landing every fish on each evening makes a long total.
 test "on every evening of a season, a phone also shows the evening's number and the total" {
   set_time_limit(120s)
-  (width, height) = each((844, 390), (667, 375), (390, 800), (360, 640))
+  (width, height) = each(phones)
   tab = open_game(width: width, height: height)
   for (number, evening) in [(1, 7), (2, 7), (3, 7), (1, 4), (9999, 3), (9999, 7)] {
     greedy: List<Move> = [:throw, :land(List.filled_by(43, id => id)), :move_on]
@@ -81,7 +82,7 @@ test "on every evening of a season, a phone also shows the evening's number and 
     expect not tab.overflows_horizontally(css("html, aside, .day, .supper li"))
   }
 
-  load_season(tab, 1, lost_evenings(1)[..5])
+  load_season(tab, 1, lost_throws(5))
   expect tab.is_visible("Next evening") and not tab.overflows_horizontally(css("#next-move"))
 }
 
@@ -104,7 +105,7 @@ test "the help promises supper in one throw only for the week, and explains the 
 test "clicking about at random in a season breaks nothing" {
   set_time_limit(120s)
   tab = open_game()
-  load_season(tab, 1, lost_evenings(6)[..35])
+  load_season(tab, 1, lost_evenings(5) + lost_throws(5))
   tab.run_random_steps(40)
 }
 
@@ -131,6 +132,6 @@ test "fish are drawn where they swim, and a kept one moves to the basket" {
   tab = open_game()
   wait(250ms)
   expect mullet_in_view(tab) >= 3 and color_of(tab, 790.0, 695.0).b < 100
-  throw(tab, -22, 50, 64)
+  throw(tab, at_mondays_mullet)
   expect mullet_in_view(tab) == 0 and color_of(tab, 790.0, 695.0).b > 200
 }

@@ -1,11 +1,12 @@
 import test_tabs { BrowserTab, css, role, wait }
+import ./aim { Aim }
 import ./net { Mesh }
 import ./page_helpers {
-  catch_wednesday_bream, catch_wednesday_flounder, is_within, load_season, lost_evenings, open_game,
-  screen_of, start_throw, throw, throw_at_season_tens_mullet,
+  at_mondays_mullet, at_nothing, at_nothing_to_the_left, catch_wednesday_bream,
+  catch_wednesday_flounder, is_within, load_season, lost_evenings, lost_throws, open_game,
+  screen_of, screens, start_throw, throw, throw_at_season_tens_mullet,
 }
-import ./rule_helpers { ids_of }
-import ./season { Move }
+import ./rule_helpers { ids_of, wild_throw }
 import ./week { Day }
 
 with test_tabs
@@ -13,7 +14,7 @@ with test_tabs
 test "a haul is laid out longest first, and to scale against the ordered length" {
   set_time_limit(120s)
   tab = open_game()
-  throw(tab, -22, 50, 64)
+  throw(tab, at_mondays_mullet)
   expect tab.is_visible("Supper, in one throw of the net!")
   expect tab.is_visible("You caught 14, kept 3 and released 11.")
   expect tab.is_visible("3 of 3 in the basket")
@@ -63,7 +64,7 @@ test "the six mullet of 30 cm or less slip through a wide mesh" {
   set_time_limit(120s)
   tab = open_game()
   tab.click("Wide")
-  throw(tab, -22, 50, 64)
+  throw(tab, at_mondays_mullet)
   expect tab.is_visible(
     "You caught 8, kept 3 and released 5. On the way down, 6 slipped through the mesh."
   )
@@ -73,7 +74,7 @@ test "five empty throws end the evening, and it can be started again" {
   set_time_limit(120s)
   tab = open_game()
   for number in 1..=4 {
-    throw(tab, 45, 0, 0)
+    throw(tab, at_nothing)
     expect tab.is_visible("The haul from throw {number}")
     expect tab.is_visible("The net came up empty.") and tab.is_visible("None this time")
     expect tab.is_visible("0 of 3 in the basket")
@@ -81,7 +82,7 @@ test "five empty throws end the evening, and it can be started again" {
   }
 
   // The evening isn't over while the last net is still out.
-  start_throw(tab, 45, 0, 0)
+  start_throw(tab, at_nothing)
   expect tab.is_disabled("Throw") and not tab.is_visible("Start again")
   wait(6s)
   expect tab.is_visible("The light has gone, and supper is short")
@@ -92,18 +93,18 @@ test "five empty throws end the evening, and it can be started again" {
   expect tab.is_enabled("Throw") and tab.is_visible("0 of 7 suppers caught")
 }
 
-table Sample      | day: Day  | delay: Duration | mesh: Mesh | aim: (Int, Int, Int) {
-  three_kinds     | :saturday | 9s              | :fine      | (-3, 39, 68)
-  longest_fish    | :friday   | 0s              | :wide      | (25, 90, 52)
-  most_of_a_kind  | :tuesday  | 0s              | :fine      | (20, 60, 60)
-  nothing_ordered | :sunday   | 0s              | :fine      | (-10, 40, 67)
+table Sample      | day: Day  | delay: Duration | mesh: Mesh | aim: Aim {
+  three_kinds     | :saturday | 9s              | :fine      | Aim { direction: -3, strength: 39, spin: 68 }
+  longest_fish    | :friday   | 0s              | :wide      | Aim { direction: 25, strength: 90, spin: 52 }
+  most_of_a_kind  | :tuesday  | 0s              | :fine      | Aim { direction: 20, strength: 60, spin: 60 }
+  nothing_ordered | :sunday   | 0s              | :fine      | Aim { direction: -10, strength: 40, spin: 67 }
 }
 
 fn land(tab: BrowserTab, sample: Sample) {
   tab.click(sample.day.label)
   tab.click(sample.mesh.label)
   wait(sample.delay)
-  throw(tab, sample.aim.0, sample.aim.1, sample.aim.2)
+  throw(tab, sample.aim)
 }
 
 test "an upright phone hides none of Saturday's haul off to the side" {
@@ -125,7 +126,7 @@ test "an upright phone hides none of Saturday's haul off to the side" {
 test "on a phone held sideways, Monday's board opens with its words, fish and buttons whole" {
   set_time_limit(120s)
   tab = open_game(width: 844, height: 390)
-  throw(tab, -22, 50, 64)
+  throw(tab, at_mondays_mullet)
   dialog = tab.bounding_box(css("dialog"))
   expect is_within(dialog, screen_of(844, 390))
   parts = tab.bounding_boxes(css("dialog :is(h2, .award, footer button)"))
@@ -190,9 +191,7 @@ test "on any screen, the board opens whole, and says that there's more until eve
   set_time_limit(120s)
   tab = open_game(width: 390)
   land(tab, each(Sample.all))
-  for (width, height) in [
-    (1280, 800), (1024, 560), (844, 390), (667, 375), (390, 800), (360, 640),
-  ] {
+  for (width, height) in screens {
     tab.resize(width, height)
     wait(250ms)
     expect_whole_on_opening(tab, width, height)
@@ -217,7 +216,7 @@ test "a board with throws still to come calls its figures points, and doesn't sa
   set_time_limit(120s)
   tab = open_game(at: "/?season=10")
   tab.click("Wide")
-  throw(tab, -45, 0, 0)
+  throw(tab, at_nothing_to_the_left)
   expect not tab.has_text(css("dialog"), "Throws left")
   expect points(tab) == "Fish kept 0 Fish released 0 Order 0 Throw bonus 0 This evening 0"
   expect tab.is_visible(css("dialog *", text: "Points"))
@@ -227,13 +226,16 @@ test "after any throw, on any screen, the word Points is in sight by the figures
   set_time_limit(120s)
   tab = open_game(width: 390)
   (spent, is_filled) = each((0, true), (0, false), (2, false), (4, true), (4, false))
-  load_season(tab, 10, List.filled(spent, Move.throw))
-  if is_filled { throw_at_season_tens_mullet(tab) } else { start_throw(tab, -45, 0, 0) }
+  load_season(tab, 10, lost_throws(spent))
+  if is_filled {
+    throw_at_season_tens_mullet(tab)
+  } else {
+    start_throw(tab, at_nothing_to_the_left)
+  }
+
   wait(6s)
   expect not tab.texts(css("dialog"))[0].lower_ascii().contains("throws left")
-  for (width, height) in [
-    (1280, 800), (1024, 560), (844, 390), (667, 375), (390, 800), (360, 640),
-  ] {
+  for (width, height) in screens {
     tab.resize(width, height)
     wait(250ms)
     word = tab.bounding_box(css("dialog *", text: "Points"))
@@ -253,7 +255,7 @@ test "the points are for the whole evening so far, and a short supper can earn l
   load_season(tab, 1, [:throw, :land(haul), :throw, :throw])
   for headline in ["The haul from throw 4", "The light has gone, and supper is short"] {
     if tab.count(css("dialog")) > 0 { tab.click("Back to the pier") }
-    throw(tab, 45, 100, 0)
+    throw(tab, wild_throw)
     expect tab.is_visible(headline)
     expect points(tab) == "Fish kept 50 Fish released -80 Order 0 Throw bonus 0 This evening -30"
   }
@@ -265,13 +267,11 @@ test "the points are for the whole evening so far, and a short supper can earn l
 test "on any screen, a season's board opens with its points and its longest bass whole" {
   set_time_limit(120s)
   tab = open_game(width: 390)
-  load_season(tab, 3, lost_evenings(6) + [:throw, :throw, :throw, :throw])
+  load_season(tab, 3, lost_evenings(6) + lost_throws(4))
   wait(9s)
-  throw(tab, 12, 55, 62)
+  throw(tab, Aim { direction: 12, strength: 55, spin: 62 })
   expect tab.texts(css(".rank[aria-label=Bass] li b"))[0] == "58"
-  for (width, height) in [
-    (1280, 800), (1024, 560), (844, 390), (667, 375), (390, 800), (360, 640),
-  ] {
+  for (width, height) in screens {
     tab.resize(width, height)
     wait(250ms)
     expect_whole_on_opening(tab, width, height)

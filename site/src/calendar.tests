@@ -1,6 +1,7 @@
 import test_tabs { css, wait }
 import ./page_helpers {
-  catch_wednesday_bream, catch_wednesday_flounder, open_game, start_throw, throw, waste_throw,
+  at_mondays_mullet, at_wednesdays_flounder, catch_wednesday_bream, catch_wednesday_flounder,
+  open_game, start_throw, throw, waste_throw,
 }
 
 with test_tabs
@@ -8,7 +9,7 @@ with test_tabs
 test "a supper that's caught earns its stars, which last through a reload" {
   set_time_limit(120s)
   tab = open_game()
-  throw(tab, -22, 50, 64)
+  throw(tab, at_mondays_mullet)
   tab.click("On to Tuesday")
   expect tab.is_visible("Sardines on toast") and tab.is_visible("5 throws left")
   expect tab.texts(css(".tally p")) == ["Swimming 35", "Kept 0", "Released 0"]
@@ -19,7 +20,7 @@ test "a supper that's caught earns its stars, which last through a reload" {
 test "a supper is saved as soon as it's in the net, so a reload during the haul loses nothing" {
   set_time_limit(120s)
   tab = open_game()
-  start_throw(tab, -22, 50, 64)
+  start_throw(tab, at_mondays_mullet)
   wait(3s)
   expect tab.is_visible("On the bottom, with 14 fish in the net")
   tab.reload()
@@ -61,8 +62,8 @@ test "two tabs whose nets are out at once both save their suppers" {
   first.click("Back to the pier")
   first.click("Wide")
   second = open_game()
-  start_throw(first, -20, 43, 66)
-  start_throw(second, -22, 50, 64)
+  start_throw(first, at_wednesdays_flounder)
+  start_throw(second, at_mondays_mullet)
   wait(6s)
   for tab in [first, second] {
     expect tab.texts(css(".stars")).join(" ") == "★★★ ☆☆☆ ★★☆ ☆☆☆ ☆☆☆ ☆☆☆ ☆☆☆"
@@ -80,7 +81,7 @@ test "a saved best of no throws counts for nothing, and spoils no other day" {
   set_time_limit(120s)
   tab = open_game()
   tab.store(:local, "progress", `{"fewest_throws":{"monday":0,"tuesday":-3,"friday":2}}`)
-  throw(tab, -22, 50, 64)
+  throw(tab, at_mondays_mullet)
   tab.reload()
   expect tab.texts(css(".stars")).join(" ") == "★★★ ☆☆☆ ☆☆☆ ☆☆☆ ★★☆ ☆☆☆ ☆☆☆"
   expect tab.is_visible("2 of 7 suppers caught") and tab.is_visible("Tuesday's supper")

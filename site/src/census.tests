@@ -1,5 +1,5 @@
 import test_tabs { BrowserTab, css }
-import ./page_helpers { open_game, throw }
+import ./page_helpers { at_mondays_mullet, open_game, throw }
 
 with test_tabs
 
@@ -11,7 +11,7 @@ test "a throw over Monday's fourteen mullet keeps the three longest" {
   expect tallies(tab) == ["Swimming 30", "Kept 0", "Released 0"]
   expect tab.texts(css(".supper li :is(b, small, strong)"))
     == ["3 mullet", "28 cm or longer", "0 of 3"]
-  throw(tab, -22, 50, 64)
+  throw(tab, at_mondays_mullet)
   tab.click("Back to the pier")
   expect tab.is_visible("Supper is in the basket.")
   expect tallies(tab) == ["Swimming 16", "Kept 3", "Released 11"]

@@ -1,5 +1,7 @@
 import test_tabs { BrowserTab, css, wait }
-import ./page_helpers { color_of, open_game, readings, throw, throw_at_season_tens_mullet }
+import ./page_helpers {
+  at_mondays_mullet, color_of, open_game, readings, throw, throw_at_season_tens_mullet,
+}
 
 with test_tabs
 
@@ -47,7 +49,7 @@ test "the net is drawn where it was aimed, and can't be thrown again while it's 
 test "a double click on Start again doesn't go on to throw" {
   set_time_limit(120s)
   tab = open_game(width: 390)
-  throw(tab, -22, 50, 64)
+  throw(tab, at_mondays_mullet)
   tab.click("Back to the pier")
   wait(1s)
   tab.double_click("Start again")

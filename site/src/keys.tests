@@ -1,5 +1,5 @@
 import test_tabs { BrowserTab, css, wait }
-import ./page_helpers { open_game, readings }
+import ./page_helpers { at_mondays_mullet, open_game, readings, set_sliders }
 
 with test_tabs
 
@@ -103,11 +103,6 @@ test "the focus comes back to the button all evening, however a haul is put away
   expect tab.is_focused("Throw") and tab.is_visible("5 throws left")
 }
 
-fn aim_at_mondays_mullet(tab: BrowserTab) {
-  tab.type("Direction", "-22")
-  tab.type("Spin", "64")
-}
-
 test "each of a caught supper's buttons gives the focus back, and a held Enter goes no further" {
   set_time_limit(120s)
   (choice, focused, shown) = each(
@@ -116,7 +111,7 @@ test "each of a caught supper's buttons gives the focus back, and a held Enter g
     ("On to Tuesday", "Throw", "5 throws left"),
   )
   tab = open_game(width: 390)
-  aim_at_mondays_mullet(tab)
+  set_sliders(tab, at_mondays_mullet)
   tab.press_in("Throw", "enter")
   wait(6s)
   tab.focus(choice)
@@ -127,7 +122,7 @@ test "each of a caught supper's buttons gives the focus back, and a held Enter g
 test "Start again gets the focus even if a slider was moved while the last net was out" {
   set_time_limit(120s)
   tab = open_game(width: 390)
-  aim_at_mondays_mullet(tab)
+  set_sliders(tab, at_mondays_mullet)
   tab.press_in("Throw", "enter")
   tab.click("Spin")
   wait(6s)
@@ -144,7 +139,7 @@ test "after a throw by T the focus goes back where it was, and a held Enter does
   tab.press_in("Throw", "enter")
   tab.press_in("Monday", "enter")
 
-  aim_at_mondays_mullet(tab)
+  set_sliders(tab, at_mondays_mullet)
   tab.press_in("Monday", "t")
   wait(6s)
   expect tab.is_focused("On to Tuesday")

@@ -1,9 +1,11 @@
 import random
 import test_tabs { BrowserTab, css, wait }
+import ./aim { Aim }
 import ./page_helpers {
-  is_within, load_season, lost_evenings, open_game, screen_of, start_season, start_throw,
+  is_within, load_season, lost_evenings, lost_throws, open_game, screen_of, start_season,
+  start_throw,
 }
-import ./rule_helpers { ids_of }
+import ./rule_helpers { ids_of, wild_throw }
 import ./season { Move }
 
 with test_tabs
@@ -24,7 +26,7 @@ fn moves_that_earn(total: Int) -> List<Move> {
 
   for _ in 0..5000 {
     haul = rng.sample(List.filled_by(43, id => id), rng.below(44))
-    last: List<Move> = [:throw, :throw, :throw, :throw, :throw, :land(haul)]
+    last = lost_throws(4) + [Move.throw, :land(haul)]
     var tried = copy season
     for move in last { expect tried.play(move) }
     if tried.total() == total { return moves + last }
@@ -37,10 +39,11 @@ test "after the seventh evening, the results have each evening's fish and points
   set_time_limit(120s)
   tab = open_game()
   bass = ids_of(:bass, [58, 54, 38])
-  first_two: List<Move> = [:throw, :land(bass), :move_on, :throw, :land(bass)]
-  load_season(tab, 1, first_two + lost_evenings(5)[1..] + [:throw, :throw, :throw, :throw])
+  first: List<Move> = [:throw, :land(bass), :move_on]
+  second = [Move.throw, :land(bass)] + lost_throws(4) + [Move.move_on]
+  load_season(tab, 1, first + second + lost_evenings(4) + lost_throws(4))
   expect tab.value("Season number") == "1"
-  start_throw(tab, 45, 100, 0)
+  start_throw(tab, wild_throw)
   wait(7s)
   expect tab.texts(css("dialog footer button")) == ["Back to the pier", "See results"]
   tab.press("enter")
@@ -92,7 +95,7 @@ test "a season that's given up on its last evening sets no best" {
 
 test "a last throw that a reload cuts off still finishes the season" {
   tab = open_game()
-  load_season(tab, 1, lost_evenings(6) + [:throw, :throw, :throw, :throw])
+  load_season(tab, 1, lost_evenings(6) + lost_throws(4))
   tab.click("Throw")
   tab.reload()
   expect tab.value("Season number") == "2"
@@ -112,7 +115,7 @@ test "a best isn't set while the last net is out, since that may lose points" {
     lost_evenings(6) + [:throw, :land(bream_and_mullet), :throw, :throw, :throw],
   )
   first.click("Wide")
-  start_throw(first, 9, 37, 69)
+  start_throw(first, Aim { direction: 9, strength: 37, spin: 69 })
   second = open_game()
   expect second.is_visible("Total 85")
   wait(6s)

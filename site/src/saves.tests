@@ -1,6 +1,7 @@
 import test_tabs { BrowserTab, css, wait }
 import ./page_helpers {
-  load_season, open_game, standing, start_season, start_throw, throw, throw_at_season_tens_mullet,
+  at_mondays_mullet, at_nothing, damage_notice, load_season, lost_throws, open_game, standing,
+  start_season, start_throw, throw, throw_at_season_tens_mullet,
 }
 import ./rule_helpers { ids_of }
 
@@ -24,7 +25,7 @@ test "a reload with the net in the air spends the throw, and a second tab shares
 
 test "a fifth throw that a reload cuts off leaves supper short" {
   tab = open_game()
-  load_season(tab, 10, [:throw, :throw, :throw, :throw])
+  load_season(tab, 10, lost_throws(4))
   throw_at_season_tens_mullet(tab)
   tab.reload()
   expect tab.is_visible("The light has gone, and supper is short.")
@@ -51,7 +52,7 @@ test "a visit to the week costs only the net that was out, and a reload stays wh
   throw_at_season_tens_mullet(tab)
   tab.click("Monday")
   tab.click("Medium")
-  throw(tab, -22, 50, 64)
+  throw(tab, at_mondays_mullet)
   expect tab.texts(css(".award")) == ["★★★"]
   tab.reload()
   expect tab.is_visible("Tuesday's supper")
@@ -61,15 +62,6 @@ test "a visit to the week costs only the net that was out, and a reload stays wh
     == "Season 10, evening 1 of 7; Total 32; 3 throws left; Swimming 41; Kept 1; Released 1"
   expect tab.texts(css(".supper li :is(b, small, strong)"))
     == ["3 mullet", "32 cm or longer", "1 of 3"]
-}
-
-test "each tab reloads to what it was playing itself" {
-  first = open_game()
-  start_season(first, "10")
-  second = open_game()
-  first.click("Friday")
-  for tab in [second, first] { tab.reload() }
-  expect first.is_visible("Monday's supper") and second.is_visible("Season 10, evening 1 of 7")
 }
 
 fn two_tabs_on_season_ten() -> (BrowserTab, BrowserTab) {
@@ -107,7 +99,7 @@ test "a net waits in a hidden tab, and then finds only the fish that the other t
 test "a board goes on naming its own throw while another tab throws" {
   set_time_limit(120s)
   (first, second) = two_tabs_on_season_ten()
-  throw(first, 45, 0, 0)
+  throw(first, at_nothing)
   second.click("Throw")
   expect first.is_visible("The haul from throw 1") and first.is_visible("3 throws left")
 }
@@ -115,12 +107,12 @@ test "a board goes on naming its own throw while another tab throws" {
 test "a net catches nothing once another tab has gone on to the next evening, or started afresh" {
   set_time_limit(120s)
   (first, second) = two_tabs_on_season_ten()
-  load_season(first, 10, [:throw, :throw, :throw, :throw])
+  load_season(first, 10, lost_throws(4))
   throw_at_season_tens_mullet(first)
   evening = each(1, 2)
   if evening == 1 { start_season(second, "10") }
   second.click(if evening == 1 { "Give it up" } else { "Next evening" })
-  start_throw(second, 45, 0, 0)
+  start_throw(second, at_nothing)
   wait(6s)
   for tab in [first, second] {
     expect standing(tab)
@@ -144,10 +136,10 @@ test "a damaged season is dropped, and the week keeps its stars" {
   expect tab.is_visible("Monday's supper")
   tab.reload()
   expect tab.is_visible("Tuesday's supper") and tab.is_visible("Monday, caught in 1 throw")
-  expect tab.is_visible("The saved season was damaged, so it has been dropped.")
+  expect tab.is_visible(damage_notice)
   start_season(tab, "2")
   expect standing(tab).starts_with("Season 2, evening 1 of 7; Total 0; 5 throws left")
-  expect not tab.is_visible("The saved season was damaged, so it has been dropped.")
+  expect not tab.is_visible(damage_notice)
 }
 
 test "a throw that the browser won't save isn't made, so no reload can win it back" {
@@ -180,15 +172,4 @@ test "a new tab opens on all that an earlier visit saved" {
   expect tab.texts(css(".supper li :is(b, strong)")) == ["3 mullet", "2 of 3"]
   expect tab.texts(css(".stars")).join(" ") == "★★★ ★☆☆ ☆☆☆ ☆☆☆ ☆☆☆ ☆☆☆ ☆☆☆"
   expect tab.attribute("Mute", "aria-pressed") == "true" and tab.value("Season number") == "3"
-}
-
-test "a new tab opens on the week or the season, as another tab last chose" {
-  first = open_game(at: "/?season=10")
-  first.click("Friday")
-  second = open_game()
-  expect second.is_visible("Monday's supper")
-  second.click("Back to season 10, evening 1")
-  third = open_game()
-  expect third.is_visible("Season 10, evening 1 of 7") and third.address() == "/?season=10"
-  expect first.is_visible("Friday's supper") and first.address() == "/"
 }

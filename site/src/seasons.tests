@@ -4,7 +4,8 @@ import test_tabs { BrowserTab, css, role, wait }
 import ./almanac { SeasonNumber }
 import ./logbook { Logbook }
 import ./page_helpers {
-  load_season, lost_evenings, open_game, standing, start_season, throw_at_season_tens_mullet,
+  load_season, lost_evenings, lost_throws, open_game, standing, start_season,
+  throw_at_season_tens_mullet,
 }
 import ./rule_helpers { ids_of }
 import ./season { Move }
@@ -102,7 +103,7 @@ fn save_elsewhere(tab: BrowserTab, id: Str, other: Elsewhere) {
   moves = match other.stage {
     :opening => [Move.throw]
     :later => lost_evenings(2)
-    :finished => lost_evenings(7)[..41]
+    :finished => lost_evenings(6) + lost_throws(5)
   }
 
   book = Logbook { id, number: other.number, moves }

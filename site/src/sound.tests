@@ -1,5 +1,5 @@
 import test_tabs { wait }
-import ./page_helpers { open_game, start_throw, throw, waste_throw }
+import ./page_helpers { at_mondays_mullet, open_game, start_throw, throw, waste_throw }
 
 type FakeSpeaker {}
 
@@ -19,7 +19,7 @@ test "each part of a throw sounds once, and only a supper gets the fanfare" {
   expect heard() == [:whoosh, :splash, :thud]
   tab.click("Tuesday")
   tab.click("Monday")
-  throw(tab, -22, 50, 64)
+  throw(tab, at_mondays_mullet)
   expect heard()[3..] == [:whoosh, :splash, :thud, :fanfare]
 }
 
@@ -30,7 +30,7 @@ test "a muted page plays nothing, even after a reload, until it's unmuted" {
   tab.click("Mute")
   tab.reload()
   expect tab.attribute("Mute", "aria-pressed") == "true"
-  throw(tab, -22, 50, 64)
+  throw(tab, at_mondays_mullet)
   tab.click("On to Tuesday")
   tab.click("Mute")
   expect heard() == []
@@ -52,7 +52,7 @@ test "whenever another tab mutes, the sound stops, and nothing more is played" {
   set_time_limit(120s)
   (moment, cues_so_far) = each((500ms, 1), (1500ms, 2), (3s, 3), (5s, 4))
   tab = open_game()
-  start_throw(tab, -22, 50, 64)
+  start_throw(tab, at_mondays_mullet)
   wait(moment)
   expect heard().size == cues_so_far and Speaker.stop.calls.is_empty()
   tab.store(:local, "muted", "true")

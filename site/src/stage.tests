@@ -1,6 +1,8 @@
 import random
 import test_tabs { BrowserTab, css, wait }
-import ./page_helpers { load_season, on_cove, open_game, readings, start_throw }
+import ./page_helpers {
+  at_mondays_mullet, at_wednesdays_flounder, load_season, on_cove, open_game, readings, start_throw,
+}
 
 with test_tabs
 
@@ -275,9 +277,7 @@ test "whatever three fingers do, a throw is spent only by a lone one that was he
 
 test "the side view shows the weights resting on the sand, at the ring's closed width" {
   tab = open_game()
-  tab.type("Spin", "64")
-  tab.type("Direction", "-22")
-  tab.click("Throw")
+  start_throw(tab, at_mondays_mullet)
   wait(3500ms)
   expect tab.is_visible("On the bottom, with 14 fish in the net")
 
@@ -302,7 +302,7 @@ test "the side view shows flounder on the sand, and still shows them once they'r
   tab.click("Wednesday")
   expect tab.is_visible("From the side, 2.0 m deep")
   tab.click("Fine")
-  start_throw(tab, -20, 43, 66)
+  start_throw(tab, at_wednesdays_flounder)
   wait(250ms)
   expect flounder_in_view(tab) >= 2
 
