@@ -33,6 +33,8 @@ main {
 
 /* Its columns are set in pixels, so its words stay at the size that fits them. */
 .fish-table { --spacing: 4px; --small: 13px; font-size: 14px }
+
+/* A touch screen has them a little larger. */
 @media (pointer: coarse) { .fish-table { --small: 14px; font-size: 16px } }
 
 /* All seven evenings fit a phone that's held sideways. */
@@ -90,21 +92,41 @@ aside { grid-area: aside; display: grid; gap: 1.1rem; align-content: start; padd
 .captions .throws { color: var(--lamp); font-weight: 700; white-space: nowrap }
 .captions .refusal { grid-column: 1 / -1; background: #94422b; color: var(--cream); font-weight: 700 }
 
-/* The parts are sized in rem, so every breakpoint is in em, and moves with the browser's font. */
+/* The breakpoints of every stylesheet are listed here. A media query can't have a name, so each one
+   says in a comment which of these it means.
+
+   Name                Query                             At the usual font size, of 16 px
+   Small desktop       max-width: 71.875em               up to 1150 px wide
+   Narrow window       max-width: 56.25em, or upright    up to 900 px wide
+   Upright phone       max-width: 38.75em                up to 620 px wide
+   Narrow board        max-width: 37.5em                 up to 600 px wide
+   Short window        max-height: 37.5em                up to 600 px tall
+   Very short window   max-height: 31.25em               up to 500 px tall
+   Sideways phone      min-width: 40em, and very short   from 640 px wide, up to 500 px tall
+   Large-font phone    360px <= width < 22.5em           no window at all
+
+   The parts are sized in rem, so the breakpoints are in em, and move with the browser's font.
+
+   The last is meant to match nothing at the usual size, where 22.5em is just 360 px. A larger font
+   opens the range: at 24 px it runs from 360 to 540 px. So it finds a phone that the font has left
+   with less room than the smallest one usually has. Its 360px keeps a window that's simply narrower
+   than that out of it. */
+
+/* Narrow window: the parts are stacked in one column, and the page scrolls. */
 @media (max-width: 56.25em), (max-aspect-ratio: 1) {
   main { grid-template: "masthead" "stage" "controls" "aside" / minmax(0, 1fr); height: auto }
   .stage { height: min(88vw, 80dvh) }
   aside { padding-top: 1.1rem }
 }
 
-/* On an upright phone, the cove leaves room under it for the controls and three lines of an order. */
+/* Upright phone: the cove leaves room under it for the controls and three lines of an order. */
 @media (max-width: 38.75em) {
   .masthead { padding-block: 0.2rem }
   .stage { height: clamp(11rem, 100svh - 27.5rem, 88vw) }
   aside { padding-top: 0.6rem }
 }
 
-/* On one that's held sideways, the order is beside the cove, and the controls are under both. */
+/* Sideways phone: the order is beside the cove, and the controls are under both. */
 @media (min-width: 40em) and (max-height: 31.25em) {
   main {
     grid-template:
@@ -121,7 +143,7 @@ aside { grid-area: aside; display: grid; gap: 1.1rem; align-content: start; padd
   aside { padding: 0 0.6rem 0.6rem }
 }
 
-/* A large font leaves a phone less room than any has at the usual size. */
+/* Large-font phone: the title wraps, and the notes and the tables take all the width there is. */
 @media (360px <= width < 22.5em) {
   h1 { white-space: normal }
   aside { grid-template-columns: minmax(0, 1fr); padding-inline: 0.6rem }

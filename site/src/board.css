@@ -105,6 +105,7 @@ li b { display: block; font-size: 0.85rem }
 .fish { height: calc(var(--length) * var(--cm)); margin-top: calc(max(0, var(--ordered) - var(--length)) * var(--cm)) }
 .fish :global(canvas) { display: block; width: auto; max-width: none; height: 100%; margin-inline: auto; filter: drop-shadow(2px 3px 2px #0008) }
 
+/* style.css lists the breakpoints. Narrow board: on an upright phone, the points get a row of their own. */
 @media (max-width: 37.5em) {
   .haul { padding: 1rem }
   h2, .award { font-size: 1.3rem }
@@ -116,6 +117,7 @@ li b { display: block; font-size: 0.85rem }
   .points dt { font-size: 0.66rem }
 }
 
+/* Very short window, as on a sideways phone: the words are squeezed, to leave room for the fish. */
 @media (max-height: 31.25em) {
   .haul { max-height: calc(100dvh - 0.75rem); padding: 0.6rem 0.8rem }
   h2, .award { font-size: 1.3rem }
@@ -128,13 +130,13 @@ li b { display: block; font-size: 0.85rem }
   .points dd { font-size: 0.9rem }
 }
 
-/* A large font on a phone wraps the words, which leaves the fish little room. */
+/* Large-font phone, which matches no window at the usual size: the words wrap, and crowd the fish. */
 @media (360px <= width < 22.5em) {
   .score { flex-wrap: wrap }
   .board { --room: min(100svh - 27rem, 58 * 3px) }
 }
 
-/* A small screen may have room for just one row, which goes to a kind that was caught. */
+/* Narrow board, or short window: there may be room for just one row, so a kind that was caught gets it. */
 @media (max-width: 37.5em), (max-height: 37.5em) {
   .rank:has(.none) { order: 1 }
 }

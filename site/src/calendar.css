@@ -19,6 +19,7 @@ button[aria-pressed="true"] { border-color: var(--lamp) }
 .stars { color: #6b8394; font-size: 0.65rem }
 .earned { color: var(--lamp) }
 
+/* Large-font phone, which matches no window at the usual size (see style.css): the days take two rows. */
 @media (360px <= width < 22.5em) {
   .days { grid-template-columns: repeat(4, 1fr) }
 }

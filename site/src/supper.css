@@ -27,6 +27,7 @@ small { display: block; color: #6b5a44 }
 .filled strong::before { content: "✓ " }
 .hint { margin: 0.4rem 0 0; color: #5c4b38; font: italic 0.95rem/1.3 var(--font-heading) }
 
+/* Upright phone, or very short window (see style.css): the order is tighter, so that three lines fit. */
 @media (max-width: 38.75em), (max-height: 31.25em) {
   .supper { padding: 0.4rem 0.75rem 0.6rem }
   h2 { margin: 0 0 0.2rem; font-size: 1.1rem }
