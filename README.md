@@ -18,11 +18,11 @@ Wednesday's flounder hardly stir from the sand, so you can take these steps at y
 4. Press **D** 7 times. Spin now reads "a full circle", and the ring on the water is gold.
 5. Press **T** to throw.
 
-A few seconds later, the board shows flounder of 39 and 34 cm, and says "2 of 2 in the basket". You may also have netted a fish that was passing. The supper needs three bream as well, and those keep moving, so go back to the pier and aim just ahead of them.
+A few seconds later, the board shows flounder of 39 and 34 cm, and says "2 of 2 in the basket". It may have a passing fish too. The supper also needs three bream, so go back to the pier and aim just ahead of them.
 
 ## The rules
 
-SPEC.md has the brief. "Known faults and limits", below, has the exceptions that these rules point to.
+These add to the brief in SPEC.md.
 
 ### A throw
 
@@ -33,11 +33,11 @@ SPEC.md has the brief. "Known faults and limits", below, has the exceptions that
 - **Spin opens the net,** and too much snaps it back. A long throw needs less than a short one.
 - **A fine mesh holds small fish,** but it sinks slowly, so more get out underneath.
 - A fish that bolts as far as the shallows turns along them. To either side, and past the pier, it may leave the picture until it calms down.
-- A haul is sorted for you. What the order needs is kept, and the rest are released and leave the cove for that evening.
+- A haul is sorted for you, and released fish leave the cove for that evening.
 
 ### The week
 
-Any day can be played at any time, and it always starts with the same fish. A supper earns three stars in one throw, two in two or three throws, and one otherwise. The browser saves each day's best. It doesn't save an evening that's under way, so a reload or a click on another day drops that without asking.
+Any day can be played at any time, and it always starts with the same fish. A supper earns three stars in one throw, two in two or three throws, and one otherwise. The browser saves each day's best as soon as the supper is in the net. It doesn't save an evening that's under way, so a reload or a click on another day drops that without asking.
 
 ### A season
 
@@ -51,11 +51,11 @@ You choose a season by a whole number from 1 to 9999. You're offered the lowest 
 
 ### Saving a season
 
-- **A season is saved as you go.** A throw is spent once it leaves the hand, and it catches nothing if you reload, close the tab or choose a day before its weights meet the bottom. A reload or a second tab doesn't win a throw back or score a fish twice, within the limits of the browser's storage.
+- **A season is saved as you go.** A throw is spent once it leaves the hand, and it catches nothing if you leave before its weights meet the bottom, unless the Back button restores the page. A reload or a second tab doesn't win a throw back or score a fish twice, except as the last known limit says.
 - A throw or a haul that the browser won't save doesn't count, and the page says so. So the week can be played without storage, but a season can't.
 - **Every tab shares the one saved season.** A net in a hidden tab waits. One that lands after another tab has filled the order still catches fish, which are released and cost their 10. A tab can't tell whether another's net is still out, so after a fifth throw it offers "Next evening" at once, and pressing that leaves the other net with nothing.
 - A saved season is damaged if it can't be read, or has a move that couldn't have been made. It's dropped, and the page says so, even if an address has started another in its place. The stars and the bests are saved apart from it, and outlast it.
-- Unless its address names a season, a reload goes back to the week or the season, whichever its tab last played, and a new tab opens on whichever was last chosen. The first two known faults are the exceptions.
+- Unless its address names a season, a reload goes back to the week or the season, whichever its tab last played, and a new tab opens on whichever was last chosen. That can fail after the Back button, or with two tabs open, as the known faults say.
 
 ### Replacing a season
 
@@ -74,13 +74,15 @@ Starting a season, by its number or its address, replaces the saved one. A finis
 
 ### The screen
 
-- Changing the day scrolls back to the top, where the cove and the new order are.
-- Fish in the water are drawn larger than life. On the board they're to scale with the ordered length, whose line runs through every row. A small screen has a smaller scale, and puts a kind that wasn't caught last, so that the board opens on fish.
-- A larger font gets the layout of a smaller window. The words in the tables of fish and of results don't grow, since they have to fit their columns.
+- At the usual font size, a phone shows the cove, the throws left, the meshes, the order, and a season's evening and total together. Changing the day scrolls back to them.
+- Fish in the water are drawn larger than life. On the board they're to scale with the ordered length, whose line runs through every row. A small screen has a smaller scale, and puts a kind that wasn't caught last.
+- The board opens with its headline, its first row of fish, its buttons and a season's "Points" in sight. It hides no fish off to the side, and says "More below" for as long as there is.
+- After a throw from the Throw button, putting the haul away gives the focus back to that button, or to the one in its place. A held Enter presses neither.
+- A font of up to 24 px gets the layout of a smaller window, though the words in the two tables don't grow. From 360 pixels wide up, every control stays whole and the page never scrolls sideways, but you may have to scroll down the page or the board.
 
 ## What's proved
 
-`stet prove` shows that these rules hold for every input. They must always hold.
+These rules must always hold, and `stet prove` shows that they do for every input.
 
 In any evening:
 
@@ -88,7 +90,7 @@ In any evening:
 - That moment and that ring follow from the aim and the mesh that were thrown, so nothing steers a net that has left the hand. On every day's bottom, the ring is smaller than it landed, and still open.
 - **Every fish is listed as swimming, kept or released, and none is counted twice.** No fish appears, vanishes or changes its kind or length, and one that's kept or released stays that way. The order and the depth never change.
 - No fish is kept that's too short, wasn't ordered, or is over the order's count. None is released while the order still needs it, or while a shorter one of its kind is kept from the same haul. No order names a kind twice.
-- A throw is taken exactly when the net is in hand, the order isn't filled, and fewer than five have been taken. It counts as one.
+- A throw is taken exactly when the net is in hand, the order isn't filled, and fewer than five have been taken. It counts as one, though a season also has to save it.
 - A haul is just the fish that left the water as the weights met the bottom, and it stays the same until it's put away. It's sorted by kind, longest first, with each fish there once and rightly called kept, short or spare.
 - Each fish that was inside the ring at the splash and wasn't caught counts as one escape, and no other does. One that ends outside the ring "dived out under the weights" if it was below them when it last left. Any other that fits the mesh "slipped through the mesh", and one that's too big never counts as that.
 - If the fish start short of the far shallows, 15 m out, none ever swims beyond them.
@@ -104,22 +106,19 @@ In any season, whatever is caught:
 - A season is saved as its list of throws, hauls and nights. Reading the list gives the season just as its last move left it, and a move that's refused changes nothing.
 - Recording a finished season leaves its number's best as the higher of its total and the earlier best, and changes no other. An unfinished one changes nothing. The number that's offered is the lowest with no best, if there is one.
 - The page never starts a season without first checking whether the one that it means to replace may go.
-- An address is judged to lead back to the saved season exactly when it has that season's number, and the page then never starts one in its place. That goes by the season that its tab takes to be saved.
+- The address of the season that a tab takes to be saved is always accepted, and never starts a season in its place. No address or typed number is accepted unless its season is that one, or has just been started.
 
 ## What's only tested
 
-The last two proofs are about the page. The rest are about the rules alone, and no claim says what the page draws, saves or passes to the rules. So everything below is only tested.
+Apart from the last two, the proofs are about the rules and not the page. No claim says what the page draws, saves or passes to the rules. So the rest of "The rules" is only tested, including the controls, the touch, saving, tabs, the question and the address. So is the following.
 
-- **The net's formulas are tested:** its bearing, its time in the air, how it opens, sinks and closes, and the distance between two places. The claims take those from the code, as they do the number of throws and each mesh's limit.
-- **The swimming is tested.** Fish stay between the surface and the sand, and never jump. One that's too big for the mesh stays under the net's roof, and crosses the ring only below the weights. The shallows lie beyond the longest throw, and short of the shore that's drawn. If another tab lands a fish from under your net, it isn't an escape.
-- **The week is tested.** Each evening starts with its day's fish, and each supper can be caught in one throw, at three frame rates. Seven recorded throws still catch the very same fish. A supper's stars are saved as soon as it's in the net, even with two tabs playing.
-- **A season's lengths, orders, dishes and routes are tested.** Whole seasons of random hauls are compared with a plain model, and a simple player catches every supper of seasons 1, 2 and 3.
-- **The season's proofs rest on four things that are tested.** A season counts as finished only once its seventh evening is over. Its haul is the fish that the net caught, with the longest kept. Each move that the rules allow is accepted, unless it comes from a tab that's behind. The evening that you play has the saved season's fish and throws left.
-- **The rules under "Saving a season", "Replacing a season" and "The address" are tested,** wherever the proofs above don't reach. That includes the question itself, and when a best is saved.
-- **The controls are tested.** The pointer, a touch, the keys and the sliders set the throw that's made. Drawn gestures of up to three fingers are compared with the rule for a touch, and test/touch.py swipes a page that has stalled. After a throw from the Throw button, putting the haul away gives the focus back to that button, or to the one in its place, and a held Enter presses neither.
-- **What the page shows is tested.** The board, the order, the lists, the points and the results show what the rules worked out, and picture the right kinds of fish. The word "Points" is in sight by the board's figures. The dotted ring and the weights are drawn on the ring that catches fish. The rest of the drawing is checked at a few pixels, and otherwise by eye.
-- **The layout is tested, from 360 pixels wide up.** At the usual font size, a phone shows the cove, the throws left, the meshes, the order, and a season's evening and total together. The board opens with its headline, its first row of fish and its buttons whole, hides no fish off to the side, and says "More below" for as long as there is. With any font from 16 to 24 px, each control is whole and takes its own click, and the page never scrolls sideways, though you may have to scroll down the page or the board.
-- **The sounds are tested as requests.** Each is asked for at its moment, and muting stops the one that's playing and all that would follow. The speaker's output has been measured by hand, but nobody has listened to it.
+- The claims take the net's formulas, the number of throws and each mesh's limit from the code, so only tests check those.
+- Fish stay between the surface and the sand, and never jump. One that's too big for the mesh stays under the net's roof, and crosses the ring only below the weights. The shallows lie beyond the longest throw, and short of the shore.
+- If another tab plays while your net is out, the escapes are only tested, and a fish that it lands isn't one.
+- Each of the week's suppers can be caught in one throw, at three frame rates, and seven recorded throws catch the very same fish. A simple player catches every supper of seasons 1, 2 and 3.
+- The season's proofs rest on four tested things. A season is finished only once its seventh evening is over. Its haul is what the net caught, with the longest kept. Each legal move is accepted, unless its tab is behind. The evening that you play has the saved season's fish and throws.
+- The page shows what the rules worked out, and pictures the right kinds of fish. The dotted ring and the weights are drawn on the ring that catches fish. The rest of the drawing is checked at a few pixels, and otherwise by eye.
+- Each sound is asked for at its moment, and muting stops it and all that would follow. The speaker's output has been measured by hand, but nobody has listened to it.
 
 ## Known faults and limits
 
@@ -133,11 +132,18 @@ The last two proofs are about the page. The rest are about the rules alone, and 
 
 ## The code
 
+These commands check the game and build it.
+
     stet test           # needs Chromium
     stet test --scripts # also tries larger fonts and a busy page, and needs Python 3
     stet prove
     stet release        # writes the site to site/dist
 
-In site/src, the rules have no vars or views: fish, order, ledger, space, aim, windup, net, swimming, plan, week, evening, haul and progress, and for a season, stock, kitchen, almanac, score, season, logbook, bests and link. game.stet has the game's state, saves.stet what the browser keeps of seasons, address.stet reads and writes the page's address, request.stet starts the season that's typed or opened, picture/ draws on the canvases, speaker.stet makes the sounds, and the other files are the parts of the page. The scripts in test/ drive the built site in Chromium, for what a page test can't set up.
+The code is in site/src, and no file there imports another in a circle.
 
-Of Stet's parts it uses the look, icons, dialog, shortcuts and extra/data_table. It leaves out tabs, since arrowing along the days would abandon an evening; toasts, since a caption on the picture, such as the one about a bad address, stays for as long as it's true; and tooltips, since all that a tip could say about a fish is in the full list.
+- **The rules have no vars or views.** Start with evening.stet for the catch, hand.stet for a press or a touch, and season.stet for a season.
+- **The game's state is in six files, which can be read in this order.** saves.stet has what the browser keeps, and aiming.stet has the throw that's being set up. game.stet has what this tab is playing. address.stet reads and writes the address, request.stet decides whether a season may start, and revisit.stet notes what a reload or a new tab opens on.
+- **The other files are the parts of the page,** which app.stet puts together. Each keeps what only it needs, such as whether its dialog is open. picture/ draws on the canvases, and speaker.stet makes the sounds. site/style.css lists the breakpoints.
+- **Each file's tests are beside it.** They share rule_helpers.tests and page_helpers.tests. The scripts in test/ drive the built site in Chromium. The spec functions, the tests' plain models and the numbers in claims copy the code on purpose, so don't merge them with it.
+
+Of Stet's parts, the page uses the look, icons, dialog, shortcuts and extra/data_table. It leaves out tabs, since arrowing along the days would abandon an evening; toasts, since a caption on the picture, such as the one about a bad address, stays for as long as it's true; and tooltips, since all that a tip could say about a fish is in the full list.
